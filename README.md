@@ -1,0 +1,3 @@
+# The Banana Cableway
+
+A shunting puzzle that never stops, played over TCP with a line-by-line client.
