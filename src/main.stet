@@ -1,4 +1,4 @@
-// cableway --listen HOST:PORT [--hour 20s]
+// cableway --listen HOST:PORT [--hour 20s] [--seed N]
 //
 // The Banana Cableway, a shunting puzzle for line-by-line TCP clients. README.md has the rules.
 import cli
@@ -15,6 +15,7 @@ type HourLength = Duration where it > 0s, "has to be more than 0s"
 data Options is cli.Cli {
   listen: net.Address,     // where players connect
   hour: HourLength = 20s,  // how long an hour on the plantation lasts
+  seed: Int?,              // decides what a new game brings (random by default)
 }
 
 // The exit code is 2 for a bad option, 3 if the data is in use, 4 if it's damaged, and 1 for any
@@ -22,7 +23,10 @@ data Options is cli.Cli {
 fn main() {
   system.private_file_modes()  // so that this machine's other users can't read what it saves
   options = cli.read<Options>("cableway")
-  with saved_state.Store = database.open() { database.upkeep().run(() => serve(options)) }
+  with saved_state.Store = database.open() {
+    state.begin_game(options.seed else Random.below(Int.max_value()))
+    database.upkeep().run(() => serve(options))
+  }
 }
 
 fn serve(options: Options) {

@@ -7,7 +7,11 @@ with scenarios
 const hour = 1m
 
 fn with_server(scenario: fn()) {
-  scenarios.run(main, settings: ["--listen", "127.0.0.1:8090", "--hour", "1m"], scenario)
+  scenarios.run(
+    main,
+    settings: ["--listen", "127.0.0.1:8090", "--hour", "1m", "--seed", "1"],
+    scenario,
+  )
 }
 
 // Sends a line on the player's connection, which stays open, and returns what comes back.
@@ -23,13 +27,15 @@ test "the clock runs with nobody connected, and carries on after a power failure
   with_server(() => {
     wait(hour * 3 + 1s)
     join("ann")
-    expect send("ann", "look").starts_with("Hour 3.")
+    before = send("ann", "look")
+    expect before.starts_with("Hour 13.") and before.contains("01")
 
     power_loss()
     start([])
     join("bo")
+    expect send("bo", "look") == before
     wait(hour)
-    expect send("bo", "look").starts_with("Hour 4.")
+    expect send("bo", "look").starts_with("Hour 14.")
   })
 }
 

@@ -2,9 +2,10 @@
 import server/rules
 import server/saved_state
 import server/store
-import ./yard { Yard }
+import ./game { Game }
 
-pub type State { pub readonly yard: Yard = Yard.new() }
+// There's no game only until the first start has saved one.
+pub type State { saved_game: Game? = none }
 
 pub State is store.Tables
 
@@ -12,10 +13,23 @@ pub const database = saved_state.Database<State>.new()
 
 pub State is saved_state.Stored {
   fn rules(before: State, after: State, edit tx: saved_state.Tx) {
-    tx.guard_rule("the clock never goes back", after.yard.hour >= before.yard.hour)
+    if before.saved_game is some(earlier) {
+      tx.guard_rule("the clock never goes back", after.game().yard.hour >= earlier.yard.hour)
+    }
   }
 }
 
+pub fn State.game(self) -> edit Game {
+  edit game = @saved_game else panic("the game is begun before the server listens")
+  game
+}
+
+// A saved game carries on with its own seed.
+pub fn begin_game(seed: Int) {
+  if database.state().saved_game is not none { return }
+  database.change(rules.no_caller(), (state, _) => state.saved_game = Game.new(seed))
+}
+
 pub fn pass_hour() {
-  database.change(rules.no_caller(), (state, _) => state.yard.pass_hour())
+  database.change(rules.no_caller(), (state, _) => state.game().pass_hour())
 }

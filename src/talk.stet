@@ -4,6 +4,7 @@ import tasks
 import server/listener
 import ./protocol
 import ./state { database }
+import ./view
 
 const max_line_size = 1_024
 
@@ -36,7 +37,7 @@ pub fn handle_connection(edit connection: listener.Connection) {
   }
 }
 
-fn look() -> Text { "Hour {database.state().yard.hour}." }
+fn look() -> Text { view.look(database.state().game().yard) }
 
 pub fn send_goodbye(socket: net.Conn, reason: listener.EndReason) {
   match reason {

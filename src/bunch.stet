@@ -1,0 +1,40 @@
+// A bunch of bananas, and how ripe it is.
+
+// The letters are how the map shows them.
+pub table BunchSize | letter: Str {
+  small             | "S"
+  medium            | "M"
+  large             | "L"
+}
+
+pub table Ripeness | letter: Str {
+  green            | "g"
+  turning          | "t"
+  ripe             | "r"
+  spoiled          | "x"
+}
+
+// Players call a bunch by its tag. Tags are reused, but at most one bunch is picked in an hour, so
+// a bunch is long gone before its tag comes round again.
+pub const max_tag = 99
+pub type Tag = Int where 1 <= it <= max_tag
+
+pub data Bunch {
+  serial: Size,  // how many bunches were picked before this one
+  size: BunchSize,
+  age: Size,
+}
+
+pub table ripeness_at(age: Size) -> Ripeness {
+  0..=11  => :green
+  12..=23 => :turning
+  24..=35 => :ripe
+  else    => :spoiled
+}
+
+pub fn Bunch.ripeness(self) -> Ripeness { ripeness_at(@age) }
+
+pub fn Bunch.tag(self) -> Tag { @serial % max_tag + 1 }
+
+expect Bunch { serial: each(0, 99, 198), size: :small, age: 0 }.tag() == 1
+expect Bunch { serial: 98, size: :small, age: 0 }.tag() == 99

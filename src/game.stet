@@ -1,0 +1,16 @@
+// A yard, with the seed that decides what will arrive there.
+import ./arrivals
+import ./yard { Yard }
+
+// The pickers start this many hours before the crew, so that there's something to shunt.
+const opening_hour = 10
+
+pub data Game { seed: Int, yard: Yard }
+
+pub fn Game.new(seed: Int) -> Game {
+  var game = Game { seed, yard: Yard.new() }
+  for _ in 0..opening_hour { game.pass_hour() }
+  game
+}
+
+pub fn Game.pass_hour(edit self) { @yard.pass_hour(arrivals.draw(@seed, @yard.hour)) }

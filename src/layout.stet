@@ -1,0 +1,17 @@
+// The plantation's cables. Two field lines feed the main line, which runs past three spurs to the
+// shed.
+
+pub table Line | title: Str | capacity: Size {
+  east         | "east"     | 5
+  west         | "west"     | 5
+  main         | "main"     | 5
+  spur_a       | "spur a"   | 4
+  spur_b       | "spur b"   | 3
+  spur_c       | "spur c"   | 2
+}
+
+// Where pickers hang bunches.
+pub table Field | line: Line {
+  east          | :east
+  west          | :west
+}
