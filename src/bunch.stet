@@ -34,6 +34,10 @@ pub table ripeness_at(age: Size) -> Ripeness {
 
 pub fn Bunch.ripeness(self) -> Ripeness { ripeness_at(@age) }
 
+pub fn Bunch.is_ripe(self) -> Bool { @ripeness() is :ripe }
+
+pub fn Bunch.is_spoiled(self) -> Bool { @ripeness() is :spoiled }
+
 pub fn Bunch.tag(self) -> Tag { @serial % max_tag + 1 }
 
 expect Bunch { serial: each(0, 99, 198), size: :small, age: 0 }.tag() == 1

@@ -18,3 +18,40 @@ pub fn Cable.add_left(edit self, train: [Bunch]) {
 
   @bunches = train + @bunches
 }
+
+// ## Ripening
+
+// Ages every bunch by an hour, and by one more for each neighbor that was ripe as the hour began.
+pub fn Cable.ripen(edit self) {
+  claim @bunches.size == old @bunches.size
+  claim every at, was in old @bunches {
+    @bunches[at] == Bunch { ..was, age: @bunches[at].age }
+      and @bunches[at].age
+        == was.age + 1 + ripe_at(old @bunches, at - 1) + ripe_at(old @bunches, at + 1)
+  }
+
+  @bunches = List.filled_by(@bunches.size, at => {
+    bunch = @bunches[at]
+    Bunch { ..bunch, age: bunch.age + 1 + ripe_neighbors(@bunches, at) }
+  })
+}
+
+fn ripe_neighbors(bunches: [Bunch], at: Size) -> Size {
+  [at - 1, at + 1].count(beside => bunches.get(beside) is some(bunch) and bunch.is_ripe())
+}
+
+// This is 1 if there's a ripe bunch at that position, and otherwise 0.
+spec fn ripe_at(bunches: [Bunch], at: Int) -> Int {
+  if 0 <= at < bunches.size and 24 <= bunches[at].age < 36 { 1 } else { 0 }
+}
+
+// Removes the spoiled bunches and returns them. The rest close up.
+pub fn Cable.cut_down_spoiled(edit self) -> List<Bunch> {
+  claim @bunches == (old @bunches).filter(bunch => bunch.age < 36)
+  claim result == (old @bunches).filter(bunch => bunch.age >= 36)
+  claim @bunches.size + result.size == old @bunches.size
+
+  spoiled = @bunches.filter(bunch => bunch.is_spoiled())
+  @bunches.retain(bunch => not bunch.is_spoiled())
+  spoiled
+}

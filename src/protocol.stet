@@ -2,7 +2,7 @@
 
 const max_name_size = 16
 
-pub type Request = look | quit
+pub type Request = look | tally | quit
 
 // The rest of the crew sees a name, so it can't hold anything that would pass for other text.
 pub fn parse_name(line: [u8]) -> Text? {
@@ -18,6 +18,7 @@ pub fn parse(line: [u8]) -> Request? {
   text = (try line.utf8()).lower_ascii()
   match text.words().list() {
     [] | ["look"] | ["l"] => :look
+    ["tally"] => :tally
     ["quit"] => :quit
     else => none
   }

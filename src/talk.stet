@@ -29,6 +29,7 @@ pub fn handle_connection(edit connection: listener.Connection) {
     connection.mark_idle()  // A shutdown doesn't wait for a player who is between requests.
     reply = match protocol.parse(connection.read_line(max_line_size)) {
       some(:look) => look()
+      some(:tally) => view.tally(database.state().game().yard)
       some(:quit) => return connection.send("Goodbye.\n\n")
       none => "No: that isn't a command."
     }

@@ -20,3 +20,7 @@ fn draw_line(yard: Yard, line: Line) -> Text {
 fn label(bunch: Bunch) -> Text {
   "{bunch.tag().zero_pad(2)}{bunch.size.letter}{bunch.ripeness().letter}"
 }
+
+pub fn tally(yard: Yard) -> Text {
+  "Bunches: {yard.picked} picked = {yard.hanging()} hanging + {yard.spoiled} spoiled."
+}

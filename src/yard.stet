@@ -10,8 +10,10 @@ pub type Yard {
   pub readonly hour: Size = 0,
   pub readonly cables: [Cable; 6],  // one for each Line
   pub readonly picked: Size = 0,
+  pub readonly spoiled: Size = 0,
 }
-  claim @picked == @cables.sum(cable => cable.bunches.size)
+  // Every bunch picked is hanging or spoiled.
+  claim @picked == @cables.sum(cable => cable.bunches.size) + @spoiled
 
 pub Yard is store.Row
 
@@ -21,9 +23,18 @@ pub fn Yard.new() -> Yard {
 
 pub fn Yard.bunches(self, line: Line) -> [Bunch] { @cables[Int(line)].bunches }
 
+pub fn Yard.hanging(self) -> Int { @cables.sum(cable => cable.bunches.size) }
+
 pub fn Yard.pass_hour(edit self, arrived: Arrivals) {
   @hour += 1
+  for line in Line.all { @ripen(line) }
   if arrived.pick is some(pick) { @hang(pick) }
+}
+
+fn Yard.ripen(edit self, line: Line) {
+  edit cable = @cables[Int(line)]
+  cable.ripen()
+  @spoiled += cable.cut_down_spoiled().size
 }
 
 // If the line is full, the pickers leave the bunch on the plant.

@@ -15,3 +15,13 @@ test "pickers hang each bunch behind the last, and wait while their line is full
   expect yard.tags(:west) == [6]
   expect yard.picked == 6
 }
+
+test "a bunch that's left alone spoils after 36 hours, and is counted" {
+  var yard = Yard.new()
+  yard.pick(:east)
+  for _ in 0..35 { yard.pass_hour(Arrivals {}) }
+  expect (yard.hanging(), yard.spoiled) == (1, 0)
+
+  yard.pass_hour(Arrivals {})
+  expect (yard.hanging(), yard.spoiled) == (0, 1)
+}

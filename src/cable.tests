@@ -1,0 +1,26 @@
+fn cable_of(ages: [Size]) -> Cable {
+  bunches = List.filled_by(ages.size, serial => Bunch { serial, size: :small, age: ages[serial] })
+  Cable { capacity: 5, bunches }
+}
+
+fn ages_after_an_hour(ages: [Size]) -> List<Size> {
+  var cable = cable_of(ages)
+  cable.ripen()
+  _ = cable.cut_down_spoiled()
+  cable.bunches.map(bunch => bunch.age)
+}
+
+test "a ripe bunch hastens those next to it, and no others" {
+  expect ages_after_an_hour([0, 0, 24, 0, 0]) == [1, 2, 25, 2, 1]
+  expect ages_after_an_hour([24, 0, 24]) == [25, 3, 25]
+  expect ages_after_an_hour([24, 24]) == [26, 26]
+  expect ages_after_an_hour([]) == []
+}
+
+test "a bunch that ripens in this hour hastens nothing until the next" {
+  expect ages_after_an_hour([0, 23, 0]) == [1, 24, 1]
+}
+
+test "a bunch still hastens its neighbors in the hour that it spoils" {
+  expect ages_after_an_hour([0, 35, 5]) == [2, 7]
+}
