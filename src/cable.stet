@@ -1,5 +1,5 @@
 // One stretch of cable. Its bunches are listed as the map draws them, from left to right, and they
-// can only get on at an end.
+// can only get on or off at an end.
 import server/store
 import ./bunch { Bunch }
 
@@ -17,6 +17,29 @@ pub fn Cable.add_left(edit self, train: [Bunch]) {
   claim @bunches == train + old @bunches
 
   @bunches = train + @bunches
+}
+
+pub fn Cable.add_right(edit self, train: [Bunch]) {
+  require train.size <= @room()
+  claim @bunches == old @bunches + train
+
+  @bunches.extend(train)
+}
+
+pub fn Cable.take_left(edit self, count: Size) -> List<Bunch> {
+  require count <= @bunches.size
+  claim result.size == count and result + @bunches == old @bunches
+
+  train = copy @bunches[..count]
+  @bunches.remove_range(0, count)
+  train
+}
+
+pub fn Cable.take_right(edit self, count: Size) -> List<Bunch> {
+  require count <= @bunches.size
+  claim result.size == count and @bunches + result == old @bunches
+
+  @bunches.split_off(@bunches.size - count)
 }
 
 // ## Ripening

@@ -1,5 +1,6 @@
 // A yard, with the seed that decides what will arrive there.
 import ./arrivals
+import ./moves { Event, Move, Refusal }
 import ./yard { Yard }
 
 // The pickers start this many hours before the crew, so that there's something to shunt.
@@ -14,3 +15,18 @@ pub fn Game.new(seed: Int) -> Game {
 }
 
 pub fn Game.pass_hour(edit self) { @yard.pass_hour(arrivals.draw(@seed, @yard.hour)) }
+
+// The move at `index` in a line was refused, so none of the line was played.
+pub data Refused { index: Size, reason: Refusal }
+
+pub fn Game.play(edit self, line: [Move]) -> List<Event> fails Refused {
+  claim if fails { identical(self, old self) }
+
+  var yard = @yard, events = List<Event>()
+  for index, move in line {
+    events.push(yard.play(move) catch reason { fail Refused { index, reason } })
+  }
+
+  @yard = yard
+  events
+}

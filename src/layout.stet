@@ -15,3 +15,10 @@ pub table Field | line: Line {
   east          | :east
   west          | :west
 }
+
+// Where the main line can lead.
+pub table Route | spur: Line {
+  a             | :spur_a
+  b             | :spur_b
+  c             | :spur_c
+}

@@ -1,5 +1,8 @@
 // These tests run the real main on a simulated network, disk and clock.
-import server/scenarios { checkpoint, power_loss, send_sigterm, start, wait, write_bytes }
+import tasks
+import server/scenarios {
+  checkpoint, power_loss, send_sigterm, set_disk_fault, start, wait, write_bytes,
+}
 
 with scenarios
 
@@ -69,4 +72,66 @@ test "a shutdown doesn't wait for an idle player" {
     expect since.exit_codes() == [0]
     expect checkpoint().at - since.at < 1_000
   })
+}
+
+test "a line with a move that's refused does nothing at all" {
+  with_server(() => {
+    join("ann")
+    before = send("ann", "look")
+    expect send("ann", "feed east; push b; pull c")
+      == "No: can't pull, as spur c is empty. None of the line was played."
+    expect send("ann", "look") == before
+  })
+}
+
+test "when two players want the last room in a spur, one gets it and the other moves nothing" {
+  with_server(() => {
+    for player in ["ann", "bo"] { join(player) }
+    expect send("ann", "feed east; push c").contains("Hauls: 10 of 12.")
+
+    replies = simulate(
+      only: [],
+      () => tasks.all(
+        () => send("ann", "feed east; push c"),
+        () => send("bo", "feed west; push c"),
+      ),
+    )
+    expect replies.0.contains("spur c is full") != replies.1.contains("spur c is full")
+    expect send("ann", "look").contains("Hauls: 8 of 12.")
+  })
+}
+
+test "moves that can't be saved aren't shown, and no hour passes meanwhile" {
+  with_server(() => {
+    join("ann")
+    before = send("ann", "look")
+    set_disk_fault(:full)
+    expect send("ann", "feed") == "No: the game can't be saved just now. Nothing moved."
+    wait(hour)
+    expect send("ann", "look") == before
+
+    set_disk_fault(:ok)
+    wait(hour)
+    expect send("ann", "feed").contains("Hour 11. Hauls: 11 of 12.")
+  })
+}
+
+// This runs many times, with a crash, a power loss or a bad disk at each write and sync in turn.
+test "whatever fails, a line happens whole or not at all, and a confirmed one is kept" {
+  scenarios.run(
+    main,
+    settings: ["--listen", "127.0.0.1:8090", "--hour", "24h", "--seed", "1"],
+    () => {
+      join("ann")
+      before = send("ann", "look")
+      received = simulate(() => send("ann", "feed east; push b"))
+      (reply, _) = received.cut_text("\n\n")  // A shutdown's goodbye may follow.
+
+      join("bo")
+      after = send("bo", "look")
+      if reply.contains("Hauled") { expect reply.ends_with(after) }
+      if reply.starts_with("No:") { expect after == before }
+      expect after == before or after.contains("Hauls: 10 of 12.")
+    },
+  )
 }

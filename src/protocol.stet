@@ -1,8 +1,10 @@
 // Reads the lines that players type.
+import ./layout { Field, Route }
+import ./moves { Move }
 
 const max_name_size = 16
 
-pub type Request = look | tally | quit
+pub type Request = look | tally | quit | play(List<Move>)
 
 // The rest of the crew sees a name, so it can't hold anything that would pass for other text.
 pub fn parse_name(line: [u8]) -> Text? {
@@ -20,6 +22,31 @@ pub fn parse(line: [u8]) -> Request? {
     [] | ["look"] | ["l"] => :look
     ["tally"] => :tally
     ["quit"] => :quit
+    else => :play(try parse_moves(text))
+  }
+}
+
+fn parse_moves(text: Str) -> List<Move>? {
+  var line = List<Move>()
+  for phrase in text.split(';') { line.append(try parse_phrase(phrase)) }
+  if line.is_empty() { none } else { line }
+}
+
+// A haul that names a line sets the switch first.
+fn parse_phrase(phrase: Str) -> List<Move>? {
+  match phrase.words().list() {
+    [] => []
+    ["set", name] if Field.from_name(name) is some(field) => [:set_field(field)]
+    ["set", name] => [:set_route(try Route.from_name(name))]
+    ["feed"] => [:feed]
+    ["push"] => [:push]
+    ["pull"] => [:pull]
+    ["feed", name] => [:set_field(try Field.from_name(name)), :feed]
+    ["push", name] => [:set_route(try Route.from_name(name)), :push]
+    ["pull", name] => [:set_route(try Route.from_name(name)), :pull]
     else => none
   }
 }
+
+expect parse("set west;feed ; PUSH B;") == :play([:set_field(:west), :feed, :set_route(:b), :push])
+expect parse(each(";", "set", "set d", "feed a", "push east", "push a b", "feed; look")) is none

@@ -3,6 +3,7 @@ import server/rules
 import server/saved_state
 import server/store
 import ./game { Game }
+import ./moves { Event, Move }
 
 // There's no game only until the first start has saved one.
 pub type State { saved_game: Game? = none }
@@ -32,4 +33,12 @@ pub fn begin_game(seed: Int) {
 
 pub fn pass_hour() {
   database.change(rules.no_caller(), (state, _) => state.game().pass_hour())
+}
+
+// Returns once the moves are on disk, with what they did and the game as they left it.
+pub fn play(line: [Move]) -> (List<Event>, Game) {
+  database.change(rules.no_caller(), (state, _) => {
+    events = state.game().play(line)
+    (events, state.game())
+  })
 }

@@ -1,10 +1,14 @@
 // Handles one player's connection. Every reply ends with an empty line.
+import error
 import net
 import tasks
 import server/listener
+import ./game { Refused }
+import ./moves { Move }
 import ./protocol
 import ./state { database }
 import ./view
+import ./wording
 
 const max_line_size = 1_024
 
@@ -30,6 +34,7 @@ pub fn handle_connection(edit connection: listener.Connection) {
     reply = match protocol.parse(connection.read_line(max_line_size)) {
       some(:look) => look()
       some(:tally) => view.tally(database.state().game().yard)
+      some(:play(line)) => play(line)
       some(:quit) => return connection.send("Goodbye.\n\n")
       none => "No: that isn't a command."
     }
@@ -39,6 +44,26 @@ pub fn handle_connection(edit connection: listener.Connection) {
 }
 
 fn look() -> Text { view.look(database.state().game().yard) }
+
+fn play(line: [Move]) -> Text {
+  (events, after) = state.play(line) catch e {
+    return match e {
+      Refused(refused) => wording.refused(line, refused)
+      error.Error(failure) => report_unsaved(failure)
+    }
+  }
+
+  "{wording.events(events)}\n{view.look(after.yard)}"
+}
+
+fn report_unsaved(failure: error.Error) -> Text {
+  Log.line("can't save a line of moves: {failure}")
+  if failure.had_no_effect() {
+    return "No: the game can't be saved just now. Nothing moved."
+  }
+
+  "Unsure: that may or may not have been saved. Look before you send it again."
+}
 
 pub fn send_goodbye(socket: net.Conn, reason: listener.EndReason) {
   match reason {

@@ -1,23 +1,33 @@
 // Draws the game as plain ASCII, within 80 columns. No drawing has an empty line, since that ends
 // a reply.
 import ./bunch { Bunch }
-import ./layout { Line }
-import ./yard { Yard }
+import ./layout { Field, Line, Route }
+import ./yard { max_hauls, Yard }
 
 pub fn look(yard: Yard) -> Text {
-  var rows: List<Text> = ["Hour {yard.hour}."]
-  for line in Line.all { rows.push(draw_line(yard, line)) }
+  var rows: List<Text> = ["Hour {yard.hour}. Hauls: {yard.hauls} of {max_hauls}."]
+  for field in Field.all {
+    switch = if field == yard.field { "> main" } else { "|" }
+    rows.push("  {field.line.title.pad_end(6)}   {draw_cable(yard, field.line)}{switch}")
+  }
+
+  rows.push("  main    >{draw_cable(yard, :main)}> {yard.route.spur.title}")
+  for route in Route.all {
+    switch = if route == yard.route { ">" } else { " " }
+    rows.push("  {route.spur.title}  {switch}{draw_cable(yard, route.spur)}]")
+  }
+
   rows.join("\n")
 }
 
 // Bunches hang at the right of their cable, and each dot is room for one more.
-fn draw_line(yard: Yard, line: Line) -> Text {
-  hooks = "--.---".repeat(yard.cables[Int(line)].room())
+fn draw_cable(yard: Yard, line: Line) -> Text {
+  hooks = "-.----".repeat(yard.cables[Int(line)].room())
   bunches = yard.bunches(line).map(bunch => "{label(bunch)}--").join("")
-  "  {line.title.pad_end(6)} --{hooks}{bunches}"
+  "--{hooks}{bunches}"
 }
 
-fn label(bunch: Bunch) -> Text {
+pub fn label(bunch: Bunch) -> Text {
   "{bunch.tag().zero_pad(2)}{bunch.size.letter}{bunch.ripeness().letter}"
 }
 

@@ -4,11 +4,21 @@ import server/store
 import ./arrivals { Arrivals, Pick }
 import ./bunch { Bunch }
 import ./cable { Cable }
-import ./layout { Line }
+import ./layout { Field, Line, Route }
+import ./moves { Event, Move, Refusal }
+
+// The winch is what makes the puzzle: the whole crew shares its hauls.
+pub const hauls_per_hour = 3
+pub const max_hauls = 12
+
+type Hauls = Int where 0 <= it <= max_hauls
 
 pub type Yard {
   pub readonly hour: Size = 0,
   pub readonly cables: [Cable; 6],  // one for each Line
+  pub readonly field: Field = :east,
+  pub readonly route: Route = :a,
+  pub readonly hauls: Hauls = max_hauls,
   pub readonly picked: Size = 0,
   pub readonly spoiled: Size = 0,
 }
@@ -25,8 +35,83 @@ pub fn Yard.bunches(self, line: Line) -> [Bunch] { @cables[Int(line)].bunches }
 
 pub fn Yard.hanging(self) -> Int { @cables.sum(cable => cable.bunches.size) }
 
+// ## Moves
+
+pub fn Yard.play(edit self, move: Move) -> Event fails Refusal {
+  claim if fails { identical(self, old self) }
+
+  // **Order.** A haul shifts bunches across one joint. Read along the two cables, they're the same
+  // bunches in the same order as before, and every other cable is left alone.
+  claim if succeeds {
+    match move {
+      :set_field(_) | :set_route(_) => @cables == old @cables
+      :feed => is_shifted(old self, self, @field.line, :main)
+      :push | :pull => is_shifted(old self, self, :main, @route.spur)
+    }
+  }
+
+  // **Spurs.** Bunches go in and come out at the same end, so the last one in is the first one out.
+  claim if succeeds and move is :push {
+    result is :hauled(train, _, _)
+      and train.size > 0
+      and @bunches(@route.spur) == train + (old self).bunches(@route.spur)
+  }
+
+  claim if succeeds and move is :pull {
+    result is :hauled(train, _, _)
+      and train.size > 0
+      and (old self).bunches(@route.spur) == train + @bunches(@route.spur)
+  }
+
+  match move {
+    :set_field(field) => {
+      @field = field
+      :field_set(field)
+    }
+    :set_route(route) => {
+      @route = route
+      :route_set(route)
+    }
+    :feed => @haul_right(@field.line, :main)
+    :push => @haul_right(:main, @route.spur)
+    :pull => @haul_left(@route.spur, :main)
+  }
+}
+
+spec fn is_shifted(before: Yard, after: Yard, left: Line, right: Line) -> Bool {
+  after.bunches(left) + after.bunches(right) == before.bunches(left) + before.bunches(right)
+    and every line: Line {
+      line == left or line == right or after.bunches(line) == before.bunches(line)
+    }
+}
+
+fn Yard.haul_right(edit self, from: Line, to: Line) -> Event fails Refusal {
+  @spend_haul(from, to, 1)
+  train = @cables[Int(from)].take_right(1)
+  @cables[Int(to)].add_left(train)
+  :hauled(train, from, to)
+}
+
+fn Yard.haul_left(edit self, from: Line, to: Line) -> Event fails Refusal {
+  @spend_haul(from, to, 1)
+  train = @cables[Int(from)].take_left(1)
+  @cables[Int(to)].add_right(train)
+  :hauled(train, from, to)
+}
+
+fn Yard.spend_haul(edit self, from: Line, to: Line, train_size: Size) fails Refusal {
+  room = @cables[Int(to)].room()
+  if @bunches(from).is_empty() { fail Refusal.empty(from) }
+  if train_size > room { fail Refusal.no_room(to, room, train_size) }
+  if @hauls == 0 { fail Refusal.no_hauls }
+  @hauls -= 1
+}
+
+// ## Hours
+
 pub fn Yard.pass_hour(edit self, arrived: Arrivals) {
   @hour += 1
+  @hauls = min(@hauls + hauls_per_hour, max_hauls)
   for line in Line.all { @ripen(line) }
   if arrived.pick is some(pick) { @hang(pick) }
 }

@@ -25,3 +25,60 @@ test "a bunch that's left alone spoils after 36 hours, and is counted" {
   yard.pass_hour(Arrivals {})
   expect (yard.hanging(), yard.spoiled) == (0, 1)
 }
+
+// Returns a yard whose main line has small green bunches, tagged from 1 at its head.
+fn yard_with_main(count: Size) -> Yard {
+  var yard = Yard.new()
+  for _ in 0..count {
+    yard.pick(:east)
+    _ = yard.play(:feed)
+  }
+
+  yard.pass_hour(Arrivals {})
+  yard
+}
+
+fn Yard.play_all(edit self, line: [Move]) {
+  for move in line { _ = @play(move) }
+}
+
+test "the field switch chooses which line feeds the main line" {
+  var yard = Yard.new()
+  yard.pick(:east)
+  yard.pick(:west)
+  yard.play_all([:set_field(:west), :feed, :set_field(:east), :feed])
+  expect yard.tags(:main) == [1, 2]
+}
+
+test "the last bunch into a spur is the first one out" {
+  var yard = yard_with_main(3)
+  yard.play_all([:push, :push, :push])
+  expect yard.tags(:spur_a) == [3, 2, 1]
+
+  yard.play_all([:pull])
+  expect (yard.tags(:main), yard.tags(:spur_a)) == ([3], [2, 1])
+}
+
+test "two spurs swap two bunches" {
+  var yard = yard_with_main(2)
+  yard.play_all([:push, :set_route(:b), :push, :set_route(:a), :pull, :set_route(:b), :pull])
+  expect yard.tags(:main) == [1, 2]
+}
+
+test "a haul needs a bunch to move and room for it" {
+  var yard = yard_with_main(3)
+  expect yard.play(:feed) fails :empty(:east)
+  expect yard.play(:pull) fails :empty(:spur_a)
+
+  yard.play_all([:set_route(:c), :push, :push])
+  expect yard.play(:push) fails :no_room(:spur_c, 0, 1)
+}
+
+test "the winch has twelve hauls, and gets three back each hour" {
+  var yard = yard_with_main(1)
+  for _ in 0..6 { yard.play_all([:push, :pull]) }
+  expect yard.play(:push) fails :no_hauls
+
+  yard.pass_hour(Arrivals {})
+  expect yard.hauls == 3
+}
