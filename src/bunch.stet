@@ -23,6 +23,10 @@ pub data Bunch {
   serial: Size,  // how many bunches were picked before this one
   size: BunchSize,
   age: Size,
+
+  // The serial of the bunch on its right, if they were coupled. Serials aren't reused, so this
+  // needn't be cleared when that bunch is gone.
+  coupled_to: Size? = none,
 }
 
 pub table ripeness_at(age: Size) -> Ripeness {

@@ -42,6 +42,55 @@ pub fn Cable.take_right(edit self, count: Size) -> List<Bunch> {
   @bunches.split_off(@bunches.size - count)
 }
 
+// ## Trains
+
+// Whether the bunch at this position is coupled to the one on its right.
+pub fn Cable.is_coupled(self, at: Int) -> Bool {
+  0 <= at < @bunches.size - 1 and @bunches[at].coupled_to == @bunches[at + 1].serial
+}
+
+// Makes one train of the bunches from `first` through `last`, and uncouples it at both ends.
+pub fn Cable.couple(edit self, first: Size, last: Size) {
+  require first <= last < @bunches.size
+  claim @bunches.size == old @bunches.size
+  claim every at, was in old @bunches {
+    @bunches[at] == Bunch { ..was, coupled_to: @bunches[at].coupled_to }
+  }
+
+  claim every at in first..last { @is_coupled(at) }
+  claim not @is_coupled(first - 1) and not @is_coupled(last)
+
+  @bunches = List.filled_by(@bunches.size, at => {
+    bunch = @bunches[at]
+    if first <= at < last {
+      return Bunch { ..bunch, coupled_to: @bunches[at + 1].serial }
+    }
+
+    if at == first - 1 or at == last { Bunch { ..bunch, coupled_to: none } } else { bunch }
+  })
+}
+
+// A bunch that's coupled to nothing is a train of one.
+pub fn Cable.left_train_size(self) -> Size {
+  require not @bunches.is_empty()
+  claim 1 <= result <= @bunches.size and not @is_coupled(result - 1)
+  claim every at in 0..result - 1 { @is_coupled(at) }
+
+  var size = 1
+  while @is_coupled(size - 1) { size += 1 }
+  size
+}
+
+pub fn Cable.right_train_size(self) -> Size {
+  require not @bunches.is_empty()
+  claim 1 <= result <= @bunches.size and not @is_coupled(@bunches.size - result - 1)
+  claim every at in @bunches.size - result..@bunches.size - 1 { @is_coupled(at) }
+
+  var first = @bunches.size - 1
+  while @is_coupled(first - 1) { first -= 1 }
+  @bunches.size - first
+}
+
 // ## Ripening
 
 // Ages every bunch by an hour, and by one more for each neighbor that was ripe as the hour began.

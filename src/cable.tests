@@ -24,3 +24,11 @@ test "a bunch that ripens in this hour hastens nothing until the next" {
 test "a bunch still hastens its neighbors in the hour that it spoils" {
   expect ages_after_an_hour([0, 35, 5]) == [2, 7]
 }
+
+test "a train parts where a bunch spoils" {
+  var cable = cable_of([0, 0, 35, 0])
+  cable.couple(0, 3)
+  cable.ripen()
+  _ = cable.cut_down_spoiled()
+  expect (cable.left_train_size(), cable.right_train_size()) == (2, 1)
+}

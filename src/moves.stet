@@ -1,17 +1,24 @@
 // What players can do to the yard, what comes of it, and why it may be refused.
-import ./bunch { Bunch }
+import ./bunch { Bunch, Tag }
 import ./layout { Field, Line, Route }
 
 pub type Move =
   | set_field(Field)  // Chooses the field line that feeds the main line.
   | set_route(Route)  // Chooses where the main line leads.
-  | feed              // Hauls from the field line onto the main line.
-  | push              // Hauls from the main line along its route.
-  | pull              // Hauls from the spur back onto the main line.
+  | couple(Tag, Tag)  // Makes one train of these bunches and those between them.
+  | feed              // Hauls a train from the field line onto the main line.
+  | push              // Hauls a train from the main line along its route.
+  | pull              // Hauls a train from the spur back onto the main line.
 
 pub type Event =
   | field_set(Field)
   | route_set(Route)
+  | coupled(train: List<Bunch>)
   | hauled(train: List<Bunch>, from: Line, to: Line)
 
-pub type Refusal = no_hauls | empty(Line) | no_room(line: Line, room: Size, needed: Size)
+pub type Refusal =
+  | no_hauls
+  | empty(Line)
+  | no_room(line: Line, room: Size, needed: Size)
+  | no_such_bunch(Tag)
+  | different_cables

@@ -1,4 +1,5 @@
 // Reads the lines that players type.
+import ./bunch { Tag }
 import ./layout { Field, Route }
 import ./moves { Move }
 
@@ -38,6 +39,11 @@ fn parse_phrase(phrase: Str) -> List<Move>? {
     [] => []
     ["set", name] if Field.from_name(name) is some(field) => [:set_field(field)]
     ["set", name] => [:set_route(try Route.from_name(name))]
+    ["couple", one, other] => [:couple(try parse_tag(one), try parse_tag(other))]
+    ["uncouple", word] => {
+      tag = try parse_tag(word)
+      [:couple(tag, tag)]
+    }
     ["feed"] => [:feed]
     ["push"] => [:push]
     ["pull"] => [:pull]
@@ -48,5 +54,9 @@ fn parse_phrase(phrase: Str) -> List<Move>? {
   }
 }
 
+fn parse_tag(word: Str) -> Tag? { Tag.of(try word.parse_digits(10)) }
+
+expect parse("couple 03 99; uncouple 7") == :play([:couple(3, 99), :couple(7, 7)])
+expect parse(each("couple 1", "couple 0 1", "couple 1 100", "uncouple -1", "uncouple x")) is none
 expect parse("set west;feed ; PUSH B;") == :play([:set_field(:west), :feed, :set_route(:b), :push])
 expect parse(each(";", "set", "set d", "feed a", "push east", "push a b", "feed; look")) is none

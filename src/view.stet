@@ -22,9 +22,14 @@ pub fn look(yard: Yard) -> Text {
 
 // Bunches hang at the right of their cable, and each dot is room for one more.
 fn draw_cable(yard: Yard, line: Line) -> Text {
-  hooks = "-.----".repeat(yard.cables[Int(line)].room())
-  bunches = yard.bunches(line).map(bunch => "{label(bunch)}--").join("")
-  "--{hooks}{bunches}"
+  cable = yard.cable(line)
+  var drawing = "--" + "-.----".repeat(cable.room())
+  for at, bunch in cable.bunches {
+    drawing.add(label(bunch))
+    drawing.add(if cable.is_coupled(at) { "==" } else { "--" })
+  }
+
+  drawing
 }
 
 pub fn label(bunch: Bunch) -> Text {

@@ -14,6 +14,8 @@ fn sentence(event: Event) -> Text {
   match event {
     :field_set(field) => "Set the field switch to {field.name}."
     :route_set(route) => "Set the yard switch to {route.spur.title}."
+    :coupled([bunch]) => "Uncoupled {label(bunch)}."
+    :coupled(train) => "Coupled {labels(train)}."
     :hauled(train, from, to) => "Hauled {labels(train)} from {from.title} to {to.title}."
   }
 }
@@ -30,6 +32,8 @@ fn command(move: Move) -> Text {
   match move {
     :set_field(field) => "set {field.name}"
     :set_route(route) => "set {route.name}"
+    :couple(one, other) if one == other => "uncouple {one}"
+    :couple(one, other) => "couple {one} {other}"
     :feed => "feed"
     :push => "push"
     :pull => "pull"
@@ -39,6 +43,8 @@ fn command(move: Move) -> Text {
 fn reason(refusal: Refusal) -> Text {
   match refusal {
     :no_hauls => "the winch has no hauls left this hour"
+    :no_such_bunch(tag) => "no bunch has the tag {tag}"
+    :different_cables => "they hang on different cables"
     :empty(line) => "{line.title} is empty"
     :no_room(line, 0, _) => "{line.title} is full"
     :no_room(line, room, needed) => "{line.title} has room for {room} and the train has {needed}"

@@ -2,7 +2,7 @@
 import arrays
 import server/store
 import ./arrivals { Arrivals, Pick }
-import ./bunch { Bunch }
+import ./bunch { Bunch, Tag }
 import ./cable { Cable }
 import ./layout { Field, Line, Route }
 import ./moves { Event, Move, Refusal }
@@ -31,7 +31,9 @@ pub fn Yard.new() -> Yard {
   Yard { cables: arrays.map(Line.all, line => Cable(line.capacity)) }
 }
 
-pub fn Yard.bunches(self, line: Line) -> [Bunch] { @cables[Int(line)].bunches }
+pub fn Yard.cable(self, line: Line) -> read Cable { @cables[Int(line)] }
+
+pub fn Yard.bunches(self, line: Line) -> [Bunch] { @cable(line).bunches }
 
 pub fn Yard.hanging(self) -> Int { @cables.sum(cable => cable.bunches.size) }
 
@@ -45,6 +47,9 @@ pub fn Yard.play(edit self, move: Move) -> Event fails Refusal {
   claim if succeeds {
     match move {
       :set_field(_) | :set_route(_) => @cables == old @cables
+      :couple(_, _) => every line: Line {
+        is_in_same_order((old self).bunches(line), @bunches(line))
+      }
       :feed => is_shifted(old self, self, @field.line, :main)
       :push | :pull => is_shifted(old self, self, :main, @route.spur)
     }
@@ -72,6 +77,7 @@ pub fn Yard.play(edit self, move: Move) -> Event fails Refusal {
       @route = route
       :route_set(route)
     }
+    :couple(one, other) => @couple(one, other)
     :feed => @haul_right(@field.line, :main)
     :push => @haul_right(:main, @route.spur)
     :pull => @haul_left(@route.spur, :main)
@@ -85,26 +91,59 @@ spec fn is_shifted(before: Yard, after: Yard, left: Line, right: Line) -> Bool {
     }
 }
 
+spec fn is_in_same_order(before: [Bunch], after: [Bunch]) -> Bool {
+  after.size == before.size and every at, bunch in before { after[at].serial == bunch.serial }
+}
+
+fn Yard.couple(edit self, one: Tag, other: Tag) -> Event fails Refusal {
+  (line, one_at) = @find(one) else fail Refusal.no_such_bunch(one)
+  (other_line, other_at) = @find(other) else fail Refusal.no_such_bunch(other)
+  if line != other_line { fail Refusal.different_cables }
+
+  first = min(one_at, other_at)
+  last = max(one_at, other_at)
+  @cables[Int(line)].couple(first, last)
+  :coupled(@bunches(line)[first..=last])
+}
+
+fn Yard.find(self, tag: Tag) -> (Line, Size)? {
+  for line in Line.all {
+    if @bunches(line).find_where(bunch => bunch.tag() == tag) is some(at) { return (line, at) }
+  }
+
+  none
+}
+
 fn Yard.haul_right(edit self, from: Line, to: Line) -> Event fails Refusal {
-  @spend_haul(from, to, 1)
-  train = @cables[Int(from)].take_right(1)
+  @check_can_haul(from)
+  size = @cable(from).right_train_size()
+  @check_room(to, size)
+
+  train = @cables[Int(from)].take_right(size)
   @cables[Int(to)].add_left(train)
+  @hauls -= 1
   :hauled(train, from, to)
 }
 
 fn Yard.haul_left(edit self, from: Line, to: Line) -> Event fails Refusal {
-  @spend_haul(from, to, 1)
-  train = @cables[Int(from)].take_left(1)
+  @check_can_haul(from)
+  size = @cable(from).left_train_size()
+  @check_room(to, size)
+
+  train = @cables[Int(from)].take_left(size)
   @cables[Int(to)].add_right(train)
+  @hauls -= 1
   :hauled(train, from, to)
 }
 
-fn Yard.spend_haul(edit self, from: Line, to: Line, train_size: Size) fails Refusal {
-  room = @cables[Int(to)].room()
+fn Yard.check_can_haul(self, from: Line) fails Refusal {
   if @bunches(from).is_empty() { fail Refusal.empty(from) }
-  if train_size > room { fail Refusal.no_room(to, room, train_size) }
   if @hauls == 0 { fail Refusal.no_hauls }
-  @hauls -= 1
+}
+
+fn Yard.check_room(self, to: Line, train_size: Size) fails Refusal {
+  room = @cable(to).room()
+  if train_size > room { fail Refusal.no_room(to, room, train_size) }
 }
 
 // ## Hours

@@ -82,3 +82,25 @@ test "the winch has twelve hauls, and gets three back each hour" {
   yard.pass_hour(Arrivals {})
   expect yard.hauls == 3
 }
+
+test "a train moves whole and in order, for one haul" {
+  var yard = yard_with_main(4)
+  yard.play_all([:couple(1, 3), :push])
+  expect (yard.tags(:main), yard.tags(:spur_a), yard.hauls) == ([4], [3, 2, 1], 11)
+
+  yard.play_all([:couple(1, 1), :pull])
+  expect (yard.tags(:main), yard.tags(:spur_a), yard.hauls) == ([4, 3, 2], [1], 10)
+}
+
+test "a train that's too long for a spur isn't split" {
+  var yard = yard_with_main(3)
+  yard.play_all([:couple(3, 1), :set_route(:c)])
+  expect yard.play(:push) fails :no_room(:spur_c, 2, 3)
+}
+
+test "only bunches on one cable can be coupled" {
+  var yard = yard_with_main(2)
+  yard.play_all([:push])
+  expect yard.play(:couple(1, 2)) fails :different_cables
+  expect yard.play(:couple(1, 3)) fails :no_such_bunch(3)
+}
