@@ -14,6 +14,9 @@ pub table Ripeness | letter: Str {
   spoiled          | "x"
 }
 
+// This is all that an order asks of a bunch.
+pub data Kind { size: BunchSize, ripeness: Ripeness }
+
 // Players call a bunch by its tag. Tags are reused, but at most one bunch is picked in an hour, so
 // a bunch is long gone before its tag comes round again.
 pub const max_tag = 99
@@ -37,6 +40,8 @@ pub table ripeness_at(age: Size) -> Ripeness {
 }
 
 pub fn Bunch.ripeness(self) -> Ripeness { ripeness_at(@age) }
+
+pub fn Bunch.kind(self) -> Kind { Kind { size: @size, ripeness: @ripeness() } }
 
 pub fn Bunch.is_ripe(self) -> Bool { @ripeness() is :ripe }
 

@@ -3,8 +3,8 @@ import ./arrivals
 import ./moves { Event, Move, Refusal }
 import ./yard { Yard }
 
-// The pickers start this many hours before the crew, so that there's something to shunt.
-const opening_hour = 10
+// A new game opens with fruit on the field lines and two trucks waiting.
+const opening_hour = arrivals.head_start + 2
 
 pub data Game { seed: Int, yard: Yard }
 

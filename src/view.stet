@@ -1,6 +1,6 @@
 // Draws the game as plain ASCII, within 80 columns. No drawing has an empty line, since that ends
 // a reply.
-import ./bunch { Bunch }
+import ./bunch { Bunch, Kind }
 import ./layout { Field, Line, Route }
 import ./yard { max_hauls, Yard }
 
@@ -15,6 +15,12 @@ pub fn look(yard: Yard) -> Text {
   for route in Route.all {
     switch = if route == yard.route { ">" } else { " " }
     rows.push("  {route.spur.title}  {switch}{draw_cable(yard, route.spur)}]")
+  }
+
+  for truck in yard.shed.trucks {
+    rows.push(
+      "  Truck {truck.number} leaves in {truck.hours_left}h and wants {kinds(truck.wanted)}"
+    )
   }
 
   rows.join("\n")
@@ -32,10 +38,15 @@ fn draw_cable(yard: Yard, line: Line) -> Text {
   drawing
 }
 
-pub fn label(bunch: Bunch) -> Text {
-  "{bunch.tag().zero_pad(2)}{bunch.size.letter}{bunch.ripeness().letter}"
-}
+pub fn label(bunch: Bunch) -> Text { "{bunch.tag().zero_pad(2)}{code(bunch.kind())}" }
+
+pub fn kinds(wanted: [Kind]) -> Text { wanted.map(kind => code(kind)).join(" ") }
+
+fn code(kind: Kind) -> Text { "{kind.size.letter}{kind.ripeness.letter}" }
 
 pub fn tally(yard: Yard) -> Text {
-  "Bunches: {yard.picked} picked = {yard.hanging()} hanging + {yard.spoiled} spoiled."
+  """
+    Orders: {yard.shed.missed} missed, {yard.shed.trucks.size} open.
+    Bunches: {yard.picked} picked = {yard.hanging()} hanging + {yard.spoiled} spoiled.
+    """
 }

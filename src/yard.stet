@@ -6,6 +6,7 @@ import ./bunch { Bunch, Tag }
 import ./cable { Cable }
 import ./layout { Field, Line, Route }
 import ./moves { Event, Move, Refusal }
+import ./shed { Shed }
 
 // The winch is what makes the puzzle: the whole crew shares its hauls.
 pub const hauls_per_hour = 3
@@ -19,6 +20,7 @@ pub type Yard {
   pub readonly field: Field = :east,
   pub readonly route: Route = :a,
   pub readonly hauls: Hauls = max_hauls,
+  pub readonly shed: Shed = Shed.new(),
   pub readonly picked: Size = 0,
   pub readonly spoiled: Size = 0,
 }
@@ -153,6 +155,8 @@ pub fn Yard.pass_hour(edit self, arrived: Arrivals) {
   @hauls = min(@hauls + hauls_per_hour, max_hauls)
   for line in Line.all { @ripen(line) }
   if arrived.pick is some(pick) { @hang(pick) }
+  _ = @shed.pass_hour()
+  if arrived.order is some(order) { _ = @shed.admit(order) }
 }
 
 fn Yard.ripen(edit self, line: Line) {
