@@ -17,8 +17,11 @@ pub table Field | line: Line {
 }
 
 // Where the main line can lead.
-pub table Route | spur: Line {
+pub table Route | spur: Line? {
   a             | :spur_a
   b             | :spur_b
   c             | :spur_c
+  shed          | none
 }
+
+pub fn Route.title(self) -> Str { @spur?.title else "the shed" }

@@ -1,6 +1,7 @@
 // What players can do to the yard, what comes of it, and why it may be refused.
 import ./bunch { Bunch, Tag }
 import ./layout { Field, Line, Route }
+import ./shed { Truck }
 
 pub type Move =
   | set_field(Field)  // Chooses the field line that feeds the main line.
@@ -15,6 +16,10 @@ pub type Event =
   | route_set(Route)
   | coupled(train: List<Bunch>)
   | hauled(train: List<Bunch>, from: Line, to: Line)
+  | delivered(packed: List<Packing>, turned_away: Bunch?)
+
+// `truck` is as it was once the bunch was on it.
+pub data Packing { bunch: Bunch, truck: Truck }
 
 pub type Refusal =
   | no_hauls
@@ -22,3 +27,5 @@ pub type Refusal =
   | no_room(line: Line, room: Size, needed: Size)
   | no_such_bunch(Tag)
   | different_cables
+  | not_wanted(Bunch)
+  | shed_is_one_way

@@ -1,7 +1,7 @@
 // The packing shed: the trucks at its docks, their orders, and the crew's tally.
 import server/store
 import ./arrivals { Order }
-import ./bunch { Kind }
+import ./bunch { Bunch, Kind }
 
 pub const docks = 3
 
@@ -11,10 +11,14 @@ pub data Truck { number: Size, hours_left: Size, wanted: List<Kind> }
 pub type Shed {
   pub readonly trucks: List<Truck> = [],  // in the order that they came
   pub readonly orders: Size = 0,          // how many trucks have ever come
+  pub readonly filled: Size = 0,
   pub readonly missed: Size = 0,
+  pub readonly streak: Size = 0,  // orders filled since the last one was missed
+  pub readonly best_streak: Size = 0,
+  pub readonly packed: Size = 0,  // bunches
 }
-  // Each order is open or missed, and is counted once.
-  claim @orders == @trucks.size + @missed
+  // Each order is open, filled or missed, and is counted once.
+  claim @orders == @trucks.size + @filled + @missed
   claim @trucks.size <= docks
 
   // A truck is only there while its order is open.
@@ -40,5 +44,53 @@ pub fn Shed.pass_hour(edit self) -> List<Truck> {
     .filter(truck => truck.hours_left != 1)
     .map(truck => Truck { ..truck, hours_left: truck.hours_left - 1 })
   @missed += leaving.size
+  if not leaving.is_empty() { @streak = 0 }
   leaving
+}
+
+// How many bunches of this kind the open orders still ask for.
+pub spec fn Shed.demand(self, kind: Kind) -> Int {
+  @trucks.sum(truck => truck.wanted.count(wanted => wanted == kind))
+}
+
+// Packs the bunch on the truck that wants it and leaves soonest, or on a tie, the one that came
+// first. Returns that truck as it is now, or none if the bunch is refused. A truck that wants
+// nothing more has left.
+pub fn Shed.receive(edit self, bunch: Bunch) -> Truck? {
+  // **The shed.** It takes a bunch exactly when an open order asks for that size and ripeness.
+  claim (result is not none) == (old @trucks).any(truck => truck.wanted.has(bunch.kind()))
+  claim if result is none { identical(self, old self) }
+
+  // No truck gets more than it ordered, and no part of an order is dropped without its bunch.
+  claim if result is not none {
+    @packed == old @packed + 1 and every kind: Kind {
+      @demand(kind) == (old self).demand(kind) - if kind == bunch.kind() { 1 } else { 0 }
+    }
+  }
+
+  // An order is tallied when its last bunch is packed, and not before.
+  claim @filled
+    == old @filled + if result is some(truck) and truck.wanted.size == 0 { 1 } else { 0 }
+
+  at = @soonest_truck_for(bunch.kind()) else return none
+  edit wanted = @trucks[at].wanted
+  _ = wanted.remove(wanted.find(bunch.kind()) else panic("this truck wants it"))
+  @packed += 1
+  if not wanted.is_empty() { return @trucks[at] }
+
+  @filled += 1
+  @streak += 1
+  @best_streak = max(@best_streak, @streak)
+  @trucks.remove(at)
+}
+
+fn Shed.soonest_truck_for(self, kind: Kind) -> Size? {
+  var soonest: Size? = none
+  for at, truck in @trucks {
+    if not truck.wanted.has(kind) { continue }
+    if soonest is some(best) and @trucks[best].hours_left <= truck.hours_left { continue }
+    soonest = at
+  }
+
+  soonest
 }

@@ -1,4 +1,6 @@
 const small_green = Kind { size: :small, ripeness: :green }
+const large_ripe = Kind { size: :large, ripeness: :ripe }
+const small_green_bunch = Bunch { serial: 0, size: :small, age: 0 }
 
 fn Shed.open_order(edit self, wanted: List<Kind>, stay: Size) {
   expect @admit(Order { wanted, stay }) is not none
@@ -17,4 +19,33 @@ test "a fourth truck finds no dock" {
   for _ in 0..3 { shed.open_order([small_green], stay: 2) }
   expect shed.admit(Order { wanted: [small_green], stay: 2 }) is none
   expect shed.orders == 3
+}
+
+test "a bunch has to fit in both size and ripeness" {
+  var shed = Shed.new()
+  shed.open_order([large_ripe], stay: 2)
+  expect shed.receive(Bunch { serial: 0, size: :large, age: each(23, 36) }) is none
+  expect shed.receive(Bunch { serial: 0, size: :medium, age: 24 }) is none
+  expect shed.receive(Bunch { serial: 0, size: :large, age: each(24, 35) }) is not none
+}
+
+test "the truck that leaves soonest is served first, and on a tie, the one that came first" {
+  var shed = Shed.new()
+  for stay in [5, 3, 3] { shed.open_order([small_green, large_ripe], stay) }
+  for number in [2, 3, 1] { expect shed.receive(small_green_bunch)?.number == number }
+  expect shed.receive(small_green_bunch) is none
+}
+
+test "an order is tallied with its last bunch, and a missed one ends the streak" {
+  var shed = Shed.new()
+  shed.open_order([small_green, small_green], stay: 1)
+  shed.open_order([large_ripe], stay: 1)
+  _ = shed.receive(small_green_bunch)
+  expect shed.filled == 0
+
+  _ = shed.receive(small_green_bunch)
+  expect (shed.filled, shed.streak, shed.trucks.size) == (1, 1, 1)
+
+  _ = shed.pass_hour()
+  expect (shed.filled, shed.missed, shed.streak, shed.best_streak) == (1, 1, 0, 1)
 }

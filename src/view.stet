@@ -5,16 +5,18 @@ import ./layout { Field, Line, Route }
 import ./yard { max_hauls, Yard }
 
 pub fn look(yard: Yard) -> Text {
-  var rows: List<Text> = ["Hour {yard.hour}. Hauls: {yard.hauls} of {max_hauls}."]
+  score = "Orders filled: {yard.shed.filled}, with {yard.shed.streak} in a row."
+  var rows: List<Text> = ["Hour {yard.hour}. Hauls: {yard.hauls} of {max_hauls}. {score}"]
   for field in Field.all {
     switch = if field == yard.field { "> main" } else { "|" }
     rows.push("  {field.line.title.pad_end(6)}   {draw_cable(yard, field.line)}{switch}")
   }
 
-  rows.push("  main    >{draw_cable(yard, :main)}> {yard.route.spur.title}")
+  rows.push("  main    >{draw_cable(yard, :main)}> {yard.route.title()}")
   for route in Route.all {
+    spur = route.spur else continue
     switch = if route == yard.route { ">" } else { " " }
-    rows.push("  {route.spur.title}  {switch}{draw_cable(yard, route.spur)}]")
+    rows.push("  {spur.title}  {switch}{draw_cable(yard, spur)}]")
   }
 
   for truck in yard.shed.trucks {
@@ -45,8 +47,11 @@ pub fn kinds(wanted: [Kind]) -> Text { wanted.map(kind => code(kind)).join(" ") 
 fn code(kind: Kind) -> Text { "{kind.size.letter}{kind.ripeness.letter}" }
 
 pub fn tally(yard: Yard) -> Text {
+  shed = yard.shed
+  fates = "{yard.hanging()} hanging + {shed.packed} packed + {yard.spoiled} spoiled"
   """
-    Orders: {yard.shed.missed} missed, {yard.shed.trucks.size} open.
-    Bunches: {yard.picked} picked = {yard.hanging()} hanging + {yard.spoiled} spoiled.
+    Orders: {shed.filled} filled, {shed.missed} missed, {shed.trucks.size} open.
+    Filled in a row: {shed.streak}. The crew's best: {shed.best_streak}.
+    Bunches: {yard.picked} picked = {fates}.
     """
 }

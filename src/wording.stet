@@ -1,8 +1,8 @@
 // Puts what has happened, and what was refused, into sentences.
 import ./bunch { Bunch }
 import ./game { Refused }
-import ./moves { Event, Move, Refusal }
-import ./view { label }
+import ./moves { Event, Move, Packing, Refusal }
+import ./view { kinds, label }
 
 // A haul says where it went, so the switches are mentioned only if nothing else happened.
 pub fn events(happened: [Event]) -> Text {
@@ -13,11 +13,30 @@ pub fn events(happened: [Event]) -> Text {
 fn sentence(event: Event) -> Text {
   match event {
     :field_set(field) => "Set the field switch to {field.name}."
-    :route_set(route) => "Set the yard switch to {route.spur.title}."
+    :route_set(route) => "Set the yard switch to {route.title()}."
     :coupled([bunch]) => "Uncoupled {label(bunch)}."
     :coupled(train) => "Coupled {labels(train)}."
     :hauled(train, from, to) => "Hauled {labels(train)} from {from.title} to {to.title}."
+    :delivered(packed, turned_away) => {
+      var lines = packed.map(each_packed => packing(each_packed))
+      if turned_away is some(bunch) {
+        lines.push("No order wants {label(bunch)}, so it stays on main.")
+      }
+
+      lines.join("\n")
+    }
   }
+}
+
+fn packing(packed: Packing) -> Text {
+  truck = packed.truck
+  rest = if truck.wanted.is_empty() {
+    "leaves full. ORDER FILLED!"
+  } else {
+    "still wants {kinds(truck.wanted)}."
+  }
+
+  "Packed {label(packed.bunch)} on truck {truck.number}, which {rest}"
 }
 
 fn labels(train: [Bunch]) -> Text { train.map(bunch => label(bunch)).join(" ") }
@@ -45,6 +64,8 @@ fn reason(refusal: Refusal) -> Text {
     :no_hauls => "the winch has no hauls left this hour"
     :no_such_bunch(tag) => "no bunch has the tag {tag}"
     :different_cables => "they hang on different cables"
+    :not_wanted(bunch) => "no open order wants {label(bunch)}"
+    :shed_is_one_way => "nothing comes back from the shed"
     :empty(line) => "{line.title} is empty"
     :no_room(line, 0, _) => "{line.title} is full"
     :no_room(line, room, needed) => "{line.title} has room for {room} and the train has {needed}"

@@ -2,10 +2,10 @@
 import arrays
 import server/store
 import ./arrivals { Arrivals, Pick }
-import ./bunch { Bunch, Tag }
+import ./bunch { Bunch, Kind, Tag }
 import ./cable { Cable }
 import ./layout { Field, Line, Route }
-import ./moves { Event, Move, Refusal }
+import ./moves { Event, Move, Packing, Refusal }
 import ./shed { Shed }
 
 // The winch is what makes the puzzle: the whole crew shares its hauls.
@@ -24,8 +24,8 @@ pub type Yard {
   pub readonly picked: Size = 0,
   pub readonly spoiled: Size = 0,
 }
-  // Every bunch picked is hanging or spoiled.
-  claim @picked == @cables.sum(cable => cable.bunches.size) + @spoiled
+  // Every bunch picked is hanging, packed or spoiled.
+  claim @picked == @cables.sum(cable => cable.bunches.size) + @shed.packed + @spoiled
 
 pub Yard is store.Row
 
@@ -44,8 +44,7 @@ pub fn Yard.hanging(self) -> Int { @cables.sum(cable => cable.bunches.size) }
 pub fn Yard.play(edit self, move: Move) -> Event fails Refusal {
   claim if fails { identical(self, old self) }
 
-  // **Order.** A haul shifts bunches across one joint. Read along the two cables, they're the same
-  // bunches in the same order as before, and every other cable is left alone.
+  // **Order.** No move reorders the bunches on a cable.
   claim if succeeds {
     match move {
       :set_field(_) | :set_route(_) => @cables == old @cables
@@ -53,22 +52,29 @@ pub fn Yard.play(edit self, move: Move) -> Event fails Refusal {
         is_in_same_order((old self).bunches(line), @bunches(line))
       }
       :feed => is_shifted(old self, self, @field.line, :main)
-      :push | :pull => is_shifted(old self, self, :main, @route.spur)
+      :push | :pull => match @route.spur {
+        some(spur) => is_shifted(old self, self, :main, spur)
+        none => is_delivered(old self, self)
+      }
     }
   }
 
   // **Spurs.** Bunches go in and come out at the same end, so the last one in is the first one out.
-  claim if succeeds and move is :push {
+  claim if succeeds and move is :push and @route.spur is some(spur) {
     result is :hauled(train, _, _)
       and train.size > 0
-      and @bunches(@route.spur) == train + (old self).bunches(@route.spur)
+      and @bunches(spur) == train + (old self).bunches(spur)
   }
 
   claim if succeeds and move is :pull {
-    result is :hauled(train, _, _)
+    @route.spur is some(spur)
+      and result is :hauled(train, _, _)
       and train.size > 0
-      and (old self).bunches(@route.spur) == train + @bunches(@route.spur)
+      and (old self).bunches(spur) == train + @bunches(spur)
   }
+
+  // Only a push to the shed packs anything.
+  claim (move is :push and @route is :shed) or identical(@shed, old @shed)
 
   match move {
     :set_field(field) => {
@@ -81,15 +87,31 @@ pub fn Yard.play(edit self, move: Move) -> Event fails Refusal {
     }
     :couple(one, other) => @couple(one, other)
     :feed => @haul_right(@field.line, :main)
-    :push => @haul_right(:main, @route.spur)
-    :pull => @haul_left(@route.spur, :main)
+    :push => if @route.spur is some(spur) { @haul_right(:main, spur) } else { @deliver() }
+    :pull => @haul_left(@route.spur else fail Refusal.shed_is_one_way, :main)
   }
 }
 
+// Read along the two cables, the same bunches are in the same order as before, and every other
+// cable is left alone.
 spec fn is_shifted(before: Yard, after: Yard, left: Line, right: Line) -> Bool {
   after.bunches(left) + after.bunches(right) == before.bunches(left) + before.bunches(right)
     and every line: Line {
       line == left or line == right or after.bunches(line) == before.bunches(line)
+    }
+}
+
+// Bunches have left from the head of the main line and nowhere else, and each of them has closed
+// one open request for its own size and ripeness.
+spec fn is_delivered(before: Yard, after: Yard) -> Bool {
+  was = before.bunches(:main)
+  kept = after.bunches(:main)
+  kept.size <= was.size
+    and kept == was[..kept.size]
+    and every line: Line { line is :main or after.bunches(line) == before.bunches(line) }
+    and every kind: Kind {
+      before.shed.demand(kind) - after.shed.demand(kind)
+        == was[kept.size..].count(bunch => bunch.kind() == kind)
     }
 }
 
@@ -136,6 +158,28 @@ fn Yard.haul_left(edit self, from: Line, to: Line) -> Event fails Refusal {
   @cables[Int(to)].add_right(train)
   @hauls -= 1
   :hauled(train, from, to)
+}
+
+// The train's bunches reach the shed one at a time. The first that fits no order stops at the door,
+// and so do those behind it.
+fn Yard.deliver(edit self) -> Event fails Refusal {
+  @check_can_haul(:main)
+  edit main = @cables[Int(Line.main)]
+  var packed = List<Packing>(), turned_away: Bunch? = none
+  for _ in 0..main.right_train_size() {
+    bunch = main.bunches[main.bunches.size - 1]
+    truck = @shed.receive(bunch) else {
+      if packed.is_empty() { fail Refusal.not_wanted(bunch) }
+      turned_away = bunch
+      break
+    }
+
+    _ = main.take_right(1)
+    packed.push(Packing { bunch, truck })
+  }
+
+  @hauls -= 1
+  :delivered(packed, turned_away)
 }
 
 fn Yard.check_can_haul(self, from: Line) fails Refusal {

@@ -1,4 +1,4 @@
-import ./layout { Field }
+import ./arrivals { Order }
 
 fn Yard.pick(edit self, field: Field) {
   @pass_hour(Arrivals { pick: Pick { field, size: :small, age: 0 } })
@@ -103,4 +103,29 @@ test "only bunches on one cable can be coupled" {
   yard.play_all([:push])
   expect yard.play(:couple(1, 2)) fails :different_cables
   expect yard.play(:couple(1, 3)) fails :no_such_bunch(3)
+}
+
+test "a train is packed from its head, until a bunch fits no order" {
+  var yard = yard_with_main(4)
+  wanted = List.filled(2, Kind { size: :small, ripeness: :green })
+  yard.pass_hour(Arrivals { order: Order { wanted, stay: 5 } })
+  yard.play_all([:couple(1, 4), :set_route(:shed)])
+
+  expect yard.play(:push) is :delivered([_, _], some(Bunch { serial: 2, .. }))
+  expect (yard.tags(:main), yard.shed.packed, yard.shed.filled, yard.hauls) == ([4, 3], 2, 1, 11)
+  expect yard.play(:push) fails :not_wanted(_)
+  expect yard.play(:pull) fails :shed_is_one_way
+}
+
+test "the shed goes by a bunch's ripeness when it arrives" {
+  var yard = yard_with_main(1)
+  wanted: List<Kind> = [Kind { size: :small, ripeness: :turning }]
+  yard.pass_hour(Arrivals { order: Order { wanted, stay: 20 } })
+  yard.play_all([:set_route(:shed)])
+  for _ in 2..12 {
+    expect yard.play(:push) fails :not_wanted(_)
+    yard.pass_hour(Arrivals {})
+  }
+
+  expect yard.play(:push) is :delivered([_], none)
 }
