@@ -135,3 +135,15 @@ test "whatever fails, a line happens whole or not at all, and a confirmed one is
     },
   )
 }
+
+test "a trial shows the map and the forecast that the moves would give, and changes nothing" {
+  with_server(() => {
+    join("ann")
+    before = send("ann", "look")
+    trial = send("ann", "try feed west; push b")
+    expect send("ann", "look") == before
+
+    played = send("ann", "feed west; push b")
+    expect trial == "Only a trial. This is what would happen:\n{played}\n{send("ann", "forecast")}"
+  })
+}

@@ -5,7 +5,7 @@ import ./moves { Move }
 
 const max_name_size = 16
 
-pub type Request = look | tally | quit | play(List<Move>)
+pub type Request = look | forecast | tally | quit | play(List<Move>) | rehearse(List<Move>)
 
 // The rest of the crew sees a name, so it can't hold anything that would pass for other text.
 pub fn parse_name(line: [u8]) -> Text? {
@@ -21,8 +21,10 @@ pub fn parse(line: [u8]) -> Request? {
   text = (try line.utf8()).lower_ascii()
   match text.words().list() {
     [] | ["look"] | ["l"] => :look
+    ["forecast"] | ["f"] => :forecast
     ["tally"] => :tally
     ["quit"] => :quit
+    ["try", ..] => :rehearse(try parse_moves(text.trim().trim_prefix("try")))
     else => :play(try parse_moves(text))
   }
 }
@@ -60,3 +62,6 @@ expect parse("couple 03 99; uncouple 7") == :play([:couple(3, 99), :couple(7, 7)
 expect parse(each("couple 1", "couple 0 1", "couple 1 100", "uncouple -1", "uncouple x")) is none
 expect parse("set west;feed ; PUSH B;") == :play([:set_field(:west), :feed, :set_route(:b), :push])
 expect parse(each(";", "set", "set d", "feed a", "push east", "push a b", "feed; look")) is none
+
+expect parse(" try feed; push") == :rehearse([:feed, :push])
+expect parse(each("try", "try try feed", "try look")) is none

@@ -3,7 +3,8 @@ import error
 import net
 import tasks
 import server/listener
-import ./game { Refused }
+import ./forecast
+import ./game { Game, Refused }
 import ./moves { Move }
 import ./protocol
 import ./state { database }
@@ -33,6 +34,8 @@ pub fn handle_connection(edit connection: listener.Connection) {
     connection.mark_idle()  // A shutdown doesn't wait for a player who is between requests.
     reply = match protocol.parse(connection.read_line(max_line_size)) {
       some(:look) => look()
+      some(:forecast) => show_forecast(database.state().game())
+      some(:rehearse(line)) => rehearse(database.state().game(), line)
       some(:tally) => view.tally(database.state().game().yard)
       some(:play(line)) => play(line)
       some(:quit) => return connection.send("Goodbye.\n\n")
@@ -44,6 +47,19 @@ pub fn handle_connection(edit connection: listener.Connection) {
 }
 
 fn look() -> Text { view.look(database.state().game().yard) }
+
+fn show_forecast(game: Game) -> Text { view.forecast(game.yard, forecast.outlooks(game)) }
+
+// Plays the moves on a copy of the game, which is then dropped.
+fn rehearse(take game: Game, line: [Move]) -> Text {
+  events = game.play(line) catch refused { return wording.refused(line, refused) }
+  """
+    Only a trial. This is what would happen:
+    {wording.events(events)}
+    {view.look(game.yard)}
+    {show_forecast(game)}
+    """
+}
 
 fn play(line: [Move]) -> Text {
   (events, after) = state.play(line) catch e {

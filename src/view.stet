@@ -1,6 +1,7 @@
 // Draws the game as plain ASCII, within 80 columns. No drawing has an empty line, since that ends
 // a reply.
 import ./bunch { Bunch, Kind }
+import ./forecast { Outlook }
 import ./layout { Field, Line, Route }
 import ./yard { max_hauls, Yard }
 
@@ -45,6 +46,25 @@ pub fn label(bunch: Bunch) -> Text { "{bunch.tag().zero_pad(2)}{code(bunch.kind(
 pub fn kinds(wanted: [Kind]) -> Text { wanted.map(kind => code(kind)).join(" ") }
 
 fn code(kind: Kind) -> Text { "{kind.size.letter}{kind.ripeness.letter}" }
+
+// Each column is an hour, so a truck's row shows which ripenesses it will still be there for.
+pub fn forecast(yard: Yard, outlooks: [Outlook]) -> Text {
+  var rows: List<Text> = [
+    "If nobody hauls (g green, t turning, r ripe, x spoiled):",
+    "  hours ahead  0    5    10   15   20   25   30   35",
+  ]
+  for outlook in outlooks {
+    strip = outlook.hours.map(ripeness => ripeness.letter).join("")
+    rows.push("  {outlook.line.title.pad_end(6)} {label(outlook.bunch)}  {strip}")
+  }
+
+  for truck in yard.shed.trucks {
+    title = "truck {truck.number}"
+    rows.push("  {title.pad_end(12)} {"#".repeat(truck.hours_left)} {kinds(truck.wanted)}")
+  }
+
+  rows.join("\n")
+}
 
 pub fn tally(yard: Yard) -> Text {
   shed = yard.shed
