@@ -18,7 +18,7 @@ pub fn outlooks(game: Game) -> List<Outlook> {
 
   var future = copy game
   while not found.all(outlook => outlook.has_ended()) {
-    future.pass_hour()
+    _ = future.pass_hour()
     for edit outlook in found {
       if outlook.has_ended() { continue }
       later =

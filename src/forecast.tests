@@ -4,9 +4,9 @@ import ./yard { Yard }
 test "a bunch beside a ripe one is forecast to spoil sooner than one that's alone" {
   var yard = Yard.new()
   pick = Arrivals { pick: Pick { field: :east, size: :small, age: 0 } }
-  yard.pass_hour(pick)
-  for _ in 0..23 { yard.pass_hour(Arrivals {}) }
-  for _ in 0..2 { yard.pass_hour(pick) }
+  _ = yard.pass_hour(pick)
+  for _ in 0..23 { _ = yard.pass_hour(Arrivals {}) }
+  for _ in 0..2 { _ = yard.pass_hour(pick) }
   for _ in 0..3 { _ = yard.play(:feed) }
   _ = yard.play(:couple(1, 2))
   _ = yard.play(:push)

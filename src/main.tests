@@ -17,10 +17,13 @@ fn with_server(scenario: fn()) {
   )
 }
 
-// Sends a line on the player's connection, which stays open, and returns what comes back.
+// Sends a line on the player's connection, which stays open, and returns the reply without news.
 fn send(player: Str, line: Str) -> Text {
-  write_bytes(player, "{line}\n", 1s).bytes().utf8_lossy().trim_end()
+  received = write_bytes(player, "{line}\n", 1s).bytes().utf8_lossy()
+  received.lines().filter(each_line => not each_line.starts_with("* ")).join("\n").trim_end()
 }
+
+fn listen(player: Str) -> Text { write_bytes(player, "", 1s).bytes().utf8_lossy() }
 
 fn join(player: Str) {
   expect send(player, player).contains("Welcome to the crew, {player}.")
@@ -145,5 +148,46 @@ test "a trial shows the map and the forecast that the moves would give, and chan
 
     played = send("ann", "feed west; push b")
     expect trial == "Only a trial. This is what would happen:\n{played}\n{send("ann", "forecast")}"
+  })
+}
+
+test "the rest of the crew hears of a move, and everyone hears of the hour" {
+  with_server(() => {
+    for player in ["ann", "bo"] { join(player) }
+    expect not write_bytes("ann", "feed east\n", 1s).bytes().contains("* ")
+    expect listen("bo") == "* ann: Hauled 03Lt from east to main.\n"
+
+    wait(hour)
+    heard = listen("ann")
+    expect heard.starts_with("* Hour 11. Hauls: 12.") and heard.contains("\n* Truck 3 is here for ")
+    expect listen("bo") == heard
+  })
+}
+
+test "a player can turn the news off, and doesn't get what they skipped" {
+  with_server(() => {
+    for player in ["ann", "bo"] { join(player) }
+    expect send("bo", "news off") == "News is off."
+    _ = send("ann", "set b")
+    expect listen("bo") == ""
+
+    expect send("bo", "news on") == "News is on."
+    _ = send("ann", "set c")
+    expect listen("bo") == "* ann: Set the yard switch to spur c.\n"
+  })
+}
+
+test "players who move at once each hear of the other's move exactly once" {
+  with_server(() => {
+    for player in ["ann", "bo"] { join(player) }
+    (ann, bo) = simulate(
+      only: [],
+      () => tasks.all(
+        () => write_bytes("ann", "set b\n", 1s).bytes().utf8_lossy(),
+        () => write_bytes("bo", "set c\n", 1s).bytes().utf8_lossy(),
+      ),
+    )
+    expect (ann.count("* bo: "), ann.count("* ann: ")) == (1, 0)
+    expect (bo.count("* ann: "), bo.count("* bo: ")) == (1, 0)
   })
 }

@@ -5,7 +5,14 @@ import ./moves { Move }
 
 const max_name_size = 16
 
-pub type Request = look | forecast | tally | quit | play(List<Move>) | rehearse(List<Move>)
+pub type Request =
+  | look
+  | forecast
+  | tally
+  | hear_news(Bool)
+  | quit
+  | play(List<Move>)
+  | rehearse(List<Move>)
 
 // The rest of the crew sees a name, so it can't hold anything that would pass for other text.
 pub fn parse_name(line: [u8]) -> Text? {
@@ -23,6 +30,8 @@ pub fn parse(line: [u8]) -> Request? {
     [] | ["look"] | ["l"] => :look
     ["forecast"] | ["f"] => :forecast
     ["tally"] => :tally
+    ["news", "on"] => :hear_news(true)
+    ["news", "off"] => :hear_news(false)
     ["quit"] => :quit
     ["try", ..] => :rehearse(try parse_moves(text.trim().trim_prefix("try")))
     else => :play(try parse_moves(text))

@@ -4,9 +4,12 @@ import server/saved_state
 import server/store
 import ./game { Game }
 import ./moves { Event, Move }
+import ./news { News }
+import ./wording
+import ./yard { Yard }
 
 // There's no game only until the first start has saved one.
-pub type State { saved_game: Game? = none }
+pub type State { saved_game: Game? = none, pub readonly news: News = News.new() }
 
 pub State is store.Tables
 
@@ -32,13 +35,20 @@ pub fn begin_game(seed: Int) {
 }
 
 pub fn pass_hour() {
-  database.change(rules.no_caller(), (state, _) => state.game().pass_hour())
+  database.change(rules.no_caller(), (state, _) => {
+    happened = state.game().pass_hour()
+    _ = state.news.post(wording.hour_news(state.game().yard, happened))
+  })
 }
 
-// Returns once the moves are on disk, with what they did and the game as they left it.
-pub fn play(line: [Move]) -> (List<Event>, Game) {
+// What a line of moves did, the yard as it left it, and the item of news that tells of it.
+pub data Played { events: List<Event>, yard: Yard, news_number: Int }
+
+// Returns once the moves are on disk.
+pub fn play(name: Str, line: [Move]) -> Played {
   database.change(rules.no_caller(), (state, _) => {
     events = state.game().play(line)
-    (events, state.game())
+    news_number = state.news.post(wording.crew_news(name, events))
+    Played { events, yard: state.game().yard, news_number }
   })
 }

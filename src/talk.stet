@@ -1,4 +1,5 @@
-// Handles one player's connection. Every reply ends with an empty line.
+// Handles one player's connection. Every reply ends with an empty line, and news comes between
+// replies, in lines that begin with a star.
 import error
 import net
 import tasks
@@ -20,6 +21,9 @@ pub const options: listener.Options = listener.Options {
   limits: tasks.Limits { cpu: :per_slice(10s), memory: 4 << 20 },
 }
 
+// `seen` is the last item of news that the player has had, or has chosen to skip.
+type Player { name: Text, seen: Int, hears_news: Bool = true }
+
 pub fn handle_connection(edit connection: listener.Connection) {
   connection.send("THE BANANA CABLEWAY\nWhat's your name?\n\n")
   connection.mark_idle()
@@ -29,24 +33,52 @@ pub fn handle_connection(edit connection: listener.Connection) {
     else return connection.send("No: a name is 1 to 16 letters or digits.\n\n")
 
   connection.idle_timeout = forever  // A player may only watch. TCP keepalive drops a dead one.
-  connection.send("Welcome to the crew, {name}.\n{look()}\n\n")
+  var player = Player { name, seen: database.state().news.latest() }
+  connection.send("Welcome to the crew, {name}.\n{view.look(current_game().yard)}\n\n")
   loop {
-    connection.mark_idle()  // A shutdown doesn't wait for a player who is between requests.
-    reply = match protocol.parse(connection.read_line(max_line_size)) {
-      some(:look) => look()
-      some(:forecast) => show_forecast(database.state().game())
-      some(:rehearse(line)) => rehearse(database.state().game(), line)
-      some(:tally) => view.tally(database.state().game().yard)
-      some(:play(line)) => play(line)
-      some(:quit) => return connection.send("Goodbye.\n\n")
-      none => "No: that isn't a command."
-    }
-
+    request = protocol.parse(player.read_line(edit connection))
+    reply = if request is some(known) { player.respond(known) } else { "No: that isn't a command." }
     connection.send("{reply}\n\n")
+    if request is some(:quit) { return }
   }
 }
 
-fn look() -> Text { view.look(database.state().game().yard) }
+// Sends the news as it comes, until the player has typed a line.
+fn Player.read_line(edit self, edit connection: listener.Connection) -> List<u8> {
+  loop {
+    connection.send(@take_news(database.state().news.latest()))
+    seen = @seen
+    watch = database.watch(state => state.news.latest() > seen) catch e {
+      Log.line("can't watch for news: {e}")
+      fail listener.EndReason.aborted
+    }
+
+    connection.mark_idle()  // A shutdown doesn't wait for a player who is between requests.
+    return connection.read_line_or(max_line_size, watch.key, () => watch.is_due()) else continue
+  }
+}
+
+fn Player.take_news(edit self, through: Int) -> Text {
+  seen = replace(edit @seen, through)
+  if @hears_news { database.state().news.lines(seen, through) } else { "" }
+}
+
+fn Player.respond(edit self, request: protocol.Request) -> Text {
+  match request {
+    :look => view.look(current_game().yard)
+    :forecast => show_forecast(current_game())
+    :tally => view.tally(current_game().yard)
+    :play(line) => @play(line)
+    :rehearse(line) => rehearse(current_game(), line)
+    :hear_news(is_on) => {
+      @hears_news = is_on
+      if is_on { "News is on." } else { "News is off." }
+    }
+    :quit => "Goodbye."
+  }
+}
+
+fn current_game() -> Game { database.state().game() }
 
 fn show_forecast(game: Game) -> Text { view.forecast(game.yard, forecast.outlooks(game)) }
 
@@ -61,15 +93,18 @@ fn rehearse(take game: Game, line: [Move]) -> Text {
     """
 }
 
-fn play(line: [Move]) -> Text {
-  (events, after) = state.play(line) catch e {
+fn Player.play(edit self, line: [Move]) -> Text {
+  played = state.play(@name, line) catch e {
     return match e {
       Refused(refused) => wording.refused(line, refused)
       error.Error(failure) => report_unsaved(failure)
     }
   }
 
-  "{wording.events(events)}\n{view.look(after.yard)}"
+  // The reply comes after any earlier news, and takes the place of the player's own item.
+  earlier = @take_news(played.news_number - 1)
+  @seen = played.news_number
+  "{earlier}{wording.events(played.events)}\n{view.look(played.yard)}"
 }
 
 fn report_unsaved(failure: error.Error) -> Text {

@@ -3,6 +3,7 @@ import ./bunch { Bunch }
 import ./game { Refused }
 import ./moves { Event, Move, Packing, Refusal }
 import ./view { kinds, label }
+import ./yard { Happening, Yard }
 
 // A haul says where it went, so the switches are mentioned only if nothing else happened.
 pub fn events(happened: [Event]) -> Text {
@@ -40,6 +41,27 @@ fn packing(packed: Packing) -> Text {
 }
 
 fn labels(train: [Bunch]) -> Text { train.map(bunch => label(bunch)).join(" ") }
+
+// Tells the rest of the crew what a player did.
+pub fn crew_news(name: Str, happened: [Event]) -> Text {
+  events(happened).lines().map(line => "{name}: {line}").join("\n")
+}
+
+pub fn hour_news(yard: Yard, happened: [Happening]) -> Text {
+  var text = "Hour {yard.hour}. Hauls: {yard.hauls}."
+  for happening in happened {
+    text.add(match happening {
+      :spoiled(bunch, line) => " {label(bunch)} spoiled on {line.title}."
+      :picked(bunch, line) => " {label(bunch)} was hung on {line.title}."
+      :truck_missed(truck) =>
+        "\nTruck {truck.number} left without {kinds(truck.wanted)}. Order missed."
+      :truck_came(truck) =>
+        "\nTruck {truck.number} is here for {truck.hours_left}h and wants {kinds(truck.wanted)}."
+    })
+  }
+
+  text
+}
 
 pub fn refused(line: [Move], why: Refused) -> Text {
   rest = if line.size > 1 { " None of the line was played." } else { "" }

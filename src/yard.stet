@@ -6,7 +6,7 @@ import ./bunch { Bunch, Kind, Tag }
 import ./cable { Cable }
 import ./layout { Field, Line, Route }
 import ./moves { Event, Move, Packing, Refusal }
-import ./shed { Shed }
+import ./shed { Shed, Truck }
 
 // The winch is what makes the puzzle: the whole crew shares its hauls.
 pub const hauls_per_hour = 3
@@ -194,25 +194,49 @@ fn Yard.check_room(self, to: Line, train_size: Size) fails Refusal {
 
 // ## Hours
 
-pub fn Yard.pass_hour(edit self, arrived: Arrivals) {
+// What an hour brings, with no help from the crew.
+pub type Happening =
+  | spoiled(Bunch, Line)
+  | picked(Bunch, Line)
+  | truck_missed(Truck)
+  | truck_came(Truck)
+
+pub fn Yard.pass_hour(edit self, arrived: Arrivals) -> List<Happening> {
   @hour += 1
   @hauls = min(@hauls + hauls_per_hour, max_hauls)
-  for line in Line.all { @ripen(line) }
-  if arrived.pick is some(pick) { @hang(pick) }
-  _ = @shed.pass_hour()
-  if arrived.order is some(order) { _ = @shed.admit(order) }
+
+  var happened = List<Happening>()
+  for line in Line.all {
+    for bunch in @ripen(line) { happened.push(:spoiled(bunch, line)) }
+  }
+
+  if arrived.pick is some(pick) and @hang(pick) is some(bunch) {
+    happened.push(:picked(bunch, pick.field.line))
+  }
+
+  for truck in @shed.pass_hour() { happened.push(:truck_missed(truck)) }
+  if arrived.order is some(order) and @shed.admit(order) is some(truck) {
+    happened.push(:truck_came(truck))
+  }
+
+  happened
 }
 
-fn Yard.ripen(edit self, line: Line) {
+// Returns the bunches that spoiled.
+fn Yard.ripen(edit self, line: Line) -> List<Bunch> {
   edit cable = @cables[Int(line)]
   cable.ripen()
-  @spoiled += cable.cut_down_spoiled().size
+  spoiled = cable.cut_down_spoiled()
+  @spoiled += spoiled.size
+  spoiled
 }
 
 // If the line is full, the pickers leave the bunch on the plant.
-fn Yard.hang(edit self, pick: Pick) {
+fn Yard.hang(edit self, pick: Pick) -> Bunch? {
   edit cable = @cables[Int(pick.field.line)]
-  if cable.room() == 0 { return }
-  cable.add_left([Bunch { serial: @picked, size: pick.size, age: pick.age }])
+  if cable.room() == 0 { return none }
+  bunch = Bunch { serial: @picked, size: pick.size, age: pick.age }
+  cable.add_left([bunch])
   @picked += 1
+  bunch
 }

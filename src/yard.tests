@@ -1,7 +1,7 @@
 import ./arrivals { Order }
 
 fn Yard.pick(edit self, field: Field) {
-  @pass_hour(Arrivals { pick: Pick { field, size: :small, age: 0 } })
+  _ = @pass_hour(Arrivals { pick: Pick { field, size: :small, age: 0 } })
 }
 
 fn Yard.tags(self, line: Line) -> List<Int> { @bunches(line).map(bunch => Int(bunch.tag())) }
@@ -19,10 +19,10 @@ test "pickers hang each bunch behind the last, and wait while their line is full
 test "a bunch that's left alone spoils after 36 hours, and is counted" {
   var yard = Yard.new()
   yard.pick(:east)
-  for _ in 0..35 { yard.pass_hour(Arrivals {}) }
+  for _ in 0..35 { _ = yard.pass_hour(Arrivals {}) }
   expect (yard.hanging(), yard.spoiled) == (1, 0)
 
-  yard.pass_hour(Arrivals {})
+  _ = yard.pass_hour(Arrivals {})
   expect (yard.hanging(), yard.spoiled) == (0, 1)
 }
 
@@ -34,7 +34,7 @@ fn yard_with_main(count: Size) -> Yard {
     _ = yard.play(:feed)
   }
 
-  yard.pass_hour(Arrivals {})
+  _ = yard.pass_hour(Arrivals {})
   yard
 }
 
@@ -79,7 +79,7 @@ test "the winch has twelve hauls, and gets three back each hour" {
   for _ in 0..6 { yard.play_all([:push, :pull]) }
   expect yard.play(:push) fails :no_hauls
 
-  yard.pass_hour(Arrivals {})
+  _ = yard.pass_hour(Arrivals {})
   expect yard.hauls == 3
 }
 
@@ -108,7 +108,7 @@ test "only bunches on one cable can be coupled" {
 test "a train is packed from its head, until a bunch fits no order" {
   var yard = yard_with_main(4)
   wanted = List.filled(2, Kind { size: :small, ripeness: :green })
-  yard.pass_hour(Arrivals { order: Order { wanted, stay: 5 } })
+  _ = yard.pass_hour(Arrivals { order: Order { wanted, stay: 5 } })
   yard.play_all([:couple(1, 4), :set_route(:shed)])
 
   expect yard.play(:push) is :delivered([_, _], some(Bunch { serial: 2, .. }))
@@ -120,11 +120,11 @@ test "a train is packed from its head, until a bunch fits no order" {
 test "the shed goes by a bunch's ripeness when it arrives" {
   var yard = yard_with_main(1)
   wanted: List<Kind> = [Kind { size: :small, ripeness: :turning }]
-  yard.pass_hour(Arrivals { order: Order { wanted, stay: 20 } })
+  _ = yard.pass_hour(Arrivals { order: Order { wanted, stay: 20 } })
   yard.play_all([:set_route(:shed)])
   for _ in 2..12 {
     expect yard.play(:push) fails :not_wanted(_)
-    yard.pass_hour(Arrivals {})
+    _ = yard.pass_hour(Arrivals {})
   }
 
   expect yard.play(:push) is :delivered([_], none)

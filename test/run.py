@@ -34,7 +34,8 @@ class Player:
         text = ""
         while (line := self.lines.readline()) != "\n":
             assert line, "the server closed the connection"
-            text += line
+            if not line.startswith("* "):
+                text += line
         return text
 
     def ask(self, line):
