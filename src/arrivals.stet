@@ -6,7 +6,6 @@ import ./layout { Field }
 // The pickers start this many hours before the crew and the trucks, so there's something to shunt.
 pub const head_start = 8
 
-const pick_chance = 0.75
 const max_picked_age = 8
 const min_order_size = 2
 const max_order_size = 4
@@ -26,7 +25,7 @@ pub data Arrivals { pick: Pick? = none, order: Order? = none }
 pub fn draw(seed: Int, hour: Size) -> Arrivals {
   var rng = random.stream(seed, hour)
   Arrivals {
-    pick: if rng.chance(pick_chance) { draw_pick(edit rng) } else { none },
+    pick: draw_pick(edit rng),
     order: if hour >= head_start { draw_order(edit rng) } else { none },
   }
 }

@@ -155,7 +155,7 @@ test "the rest of the crew hears of a move, and everyone hears of the hour" {
   with_server(() => {
     for player in ["ann", "bo"] { join(player) }
     expect not write_bytes("ann", "feed east\n", 1s).bytes().contains("* ")
-    expect listen("bo") == "* ann: Hauled 03Lt from east to main.\n"
+    expect listen("bo") == "* ann: Hauled 02Lt from east to main.\n"
 
     wait(hour)
     heard = listen("ann")

@@ -9,7 +9,7 @@ import ./moves { Event, Move, Packing, Refusal }
 import ./shed { Shed, Truck }
 
 // The winch is what makes the puzzle: the whole crew shares its hauls.
-pub const hauls_per_hour = 3
+pub const hauls_per_hour = 2
 pub const max_hauls = 12
 
 type Hauls = Int where 0 <= it <= max_hauls

@@ -74,13 +74,13 @@ test "a haul needs a bunch to move and room for it" {
   expect yard.play(:push) fails :no_room(:spur_c, 0, 1)
 }
 
-test "the winch has twelve hauls, and gets three back each hour" {
+test "the winch has twelve hauls, and gets two back each hour" {
   var yard = yard_with_main(1)
   for _ in 0..6 { yard.play_all([:push, :pull]) }
   expect yard.play(:push) fails :no_hauls
 
   _ = yard.pass_hour(Arrivals {})
-  expect yard.hauls == 3
+  expect yard.hauls == 2
 }
 
 test "a train moves whole and in order, for one haul" {
