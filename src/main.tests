@@ -53,6 +53,7 @@ test "a bad name closes the connection, but a later typo doesn't" {
 
     join("ann")
     expect send("ann", "lok").starts_with("No: that isn't a command.")
+    expect send("ann", "help").contains("couple 7 9")
     expect send("ann", "LOOK\r").starts_with("Hour ")
     expect write_bytes("ann", "quit\n", 1s).is_closed()
   })
@@ -82,7 +83,7 @@ test "a line with a move that's refused does nothing at all" {
     join("ann")
     before = send("ann", "look")
     expect send("ann", "feed east; push b; pull c")
-      == "No: can't pull, as spur c is empty. None of the line was played."
+      == "No: can't pull, as spur c is empty. Nothing moved."
     expect send("ann", "look") == before
   })
 }

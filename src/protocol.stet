@@ -10,6 +10,7 @@ pub type Request =
   | forecast
   | tally
   | hear_news(Bool)
+  | help
   | quit
   | play(List<Move>)
   | rehearse(List<Move>)
@@ -32,6 +33,7 @@ pub fn parse(line: [u8]) -> Request? {
     ["tally"] => :tally
     ["news", "on"] => :hear_news(true)
     ["news", "off"] => :hear_news(false)
+    ["help"] | ["?"] => :help
     ["quit"] => :quit
     ["try", ..] => :rehearse(try parse_moves(text.trim().trim_prefix("try")))
     else => :play(try parse_moves(text))

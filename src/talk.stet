@@ -15,6 +15,7 @@ import ./wording
 const max_line_size = 1_024
 
 pub const options: listener.Options = listener.Options {
+  idle_timeout: 5m,  // to give a name
   request_read_timeout: 30s,
   shutdown_timeout: 4s,
   files_per_connection: 0,
@@ -34,10 +35,17 @@ pub fn handle_connection(edit connection: listener.Connection) {
 
   connection.idle_timeout = forever  // A player may only watch. TCP keepalive drops a dead one.
   var player = Player { name, seen: database.state().news.latest() }
-  connection.send("Welcome to the crew, {name}.\n{view.look(current_game().yard)}\n\n")
+  connection.send(
+    "Welcome to the crew, {name}. Type help for the rules.\n{view.look(current_game().yard)}\n\n"
+  )
   loop {
     request = protocol.parse(player.read_line(edit connection))
-    reply = if request is some(known) { player.respond(known) } else { "No: that isn't a command." }
+    reply = if request is some(known) {
+      player.respond(known)
+    } else {
+      "No: that isn't a command. Try help."
+    }
+
     connection.send("{reply}\n\n")
     if request is some(:quit) { return }
   }
@@ -74,6 +82,7 @@ fn Player.respond(edit self, request: protocol.Request) -> Text {
       @hears_news = is_on
       if is_on { "News is on." } else { "News is off." }
     }
+    :help => wording.help
     :quit => "Goodbye."
   }
 }

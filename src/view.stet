@@ -5,19 +5,32 @@ import ./forecast { Outlook }
 import ./layout { Field, Line, Route }
 import ./yard { max_hauls, Yard }
 
+// Bunches run from left to right. The track that the switches have set is joined up, and doubles
+// back below the field lines and below the main line.
 pub fn look(yard: Yard) -> Text {
   score = "Orders filled: {yard.shed.filled}, with {yard.shed.streak} in a row."
   var rows: List<Text> = ["Hour {yard.hour}. Hauls: {yard.hauls} of {max_hauls}. {score}"]
   for field in Field.all {
-    switch = if field == yard.field { "> main" } else { "|" }
-    rows.push("  {field.line.title.pad_end(6)}   {draw_cable(yard, field.line)}{switch}")
+    exit = if field == yard.field { ">+" } else if Int(field) > Int(yard.field) { " |" } else { "" }
+    rows.push(row(field.line.title, "  {draw_cable(yard, field.line)}{exit}"))
   }
 
-  rows.push("  main    >{draw_cable(yard, :main)}> {yard.route.title()}")
+  main = draw_cable(yard, :main)
+  bend = row("", "+{"-".repeat(main.size + 2)}+")
+  rows.extend([bend, row("main", "+>{main}>+"), bend])
   for route in Route.all {
-    spur = route.spur else continue
-    switch = if route == yard.route { ">" } else { " " }
-    rows.push("  {spur.title}  {switch}{draw_cable(yard, spur)}]")
+    entry = if route == yard.route {
+      "+>"
+    } else if Int(route) < Int(yard.route) {
+      "| "
+    } else {
+      "  "
+    }
+
+    rows.push(match route.spur {
+      some(spur) => row(spur.title, "{entry}{draw_cable(yard, spur)}]")
+      none => row("shed", "{entry}--[ {yard.shed.trucks.size.with_noun("truck", "trucks")} ]")
+    })
   }
 
   for truck in yard.shed.trucks {
@@ -29,10 +42,12 @@ pub fn look(yard: Yard) -> Text {
   rows.join("\n")
 }
 
-// Bunches hang at the right of their cable, and each dot is room for one more.
+fn row(title: Str, drawing: Str) -> Text { "  {title.pad_end(6)} {drawing}" }
+
+// Bunches hang at the right of their cable, and each "o" is room for one more.
 fn draw_cable(yard: Yard, line: Line) -> Text {
   cable = yard.cable(line)
-  var drawing = "--" + "-.----".repeat(cable.room())
+  var drawing = "--" + "-o----".repeat(cable.room())
   for at, bunch in cable.bunches {
     drawing.add(label(bunch))
     drawing.add(if cable.is_coupled(at) { "==" } else { "--" })

@@ -5,6 +5,24 @@ import ./moves { Event, Move, Packing, Refusal }
 import ./view { kinds, label }
 import ./yard { Happening, Yard }
 
+pub const help: Str = """
+  Get the bunches that the trucks want to the shed, before the trucks leave.
+  07Lg is bunch 7, large (S M L) and green (g green, t turning, r ripe).
+  Each stage takes 12 hours, and after ripe comes spoiled. A bunch ages twice as
+  fast beside a ripe one, and three times as fast between two. Bunches can't
+  pass each other on a cable, so use the dead-end spurs to reorder them.
+    feed east|west    haul a field line's first train onto main
+    push a|b|c|shed   haul main's first train into a spur, or to the shed
+    pull a|b|c        haul the train at a spur's mouth back onto main
+    set east|west|a|b|c|shed   set a switch, for a plain feed, push or pull
+    couple 7 9        make one train of bunches 7 through 9, shown as ==
+    uncouple 7        free bunch 7 from its neighbors
+    feed; push b      play several moves together, or none if one is refused
+    try feed; push b  see what they'd do, and how the bunches would then ripen
+    look (l), forecast (f), tally, news on|off, help, quit
+  A train of any length takes one haul, and the crew gets two more each hour.
+  """
+
 // A haul says where it went, so the switches are mentioned only if nothing else happened.
 pub fn events(happened: [Event]) -> Text {
   notable = happened.filter(event => event is not (:field_set(_) | :route_set(_)))
@@ -64,8 +82,7 @@ pub fn hour_news(yard: Yard, happened: [Happening]) -> Text {
 }
 
 pub fn refused(line: [Move], why: Refused) -> Text {
-  rest = if line.size > 1 { " None of the line was played." } else { "" }
-  "No: can't {command(line[why.index])}, as {reason(why.reason)}.{rest}"
+  "No: can't {command(line[why.index])}, as {reason(why.reason)}. Nothing moved."
 }
 
 // Returns the move as a player would type it.

@@ -1,0 +1,43 @@
+import ./forecast { outlooks }
+import ./game { Game }
+
+fn game_in_play() -> Game {
+  var game = Game.new(1)
+  _ = game.play([:couple(2, 3), :feed, :push, :set_field(:west), :feed, :set_route(:b)])
+  game
+}
+
+test "the map shows trains, free hooks, the switches and the orders" {
+  expect look(game_in_play().yard) == """
+    Hour 10. Hauls: 9 of 12. Orders filled: 0, with 0 in a row.
+      east     ---o-----o----08Lg--05Mt--04Mt--
+      west     ---o----10Sg--09Lg--07Lg--06Sg-->+
+             +----------------------------------+
+      main   +>---o-----o-----o-----o----01Mt-->+
+             +----------------------------------+
+      spur a | ---o-----o----03Mt==02Lt--]
+      spur b +>---o-----o-----o----]
+      spur c   ---o-----o----]
+      shed     --[ 2 trucks ]
+      Truck 1 leaves in 24h and wants St Sr Mt Lt
+      Truck 2 leaves in 27h and wants Mg Mr Lr
+    """
+}
+
+test "the forecast lines up bunches and trucks under the hours" {
+  game = game_in_play()
+  rows = forecast(game.yard, outlooks(game)).lines()
+  expect rows[1] == "  hours ahead  0    5    10   15   20   25   30   35"
+  expect rows.has("  main   01Mt  ttttttttttrrrrrrrrrrrrx")
+  expect rows.has("  truck 1      ######################## St Sr Mt Lt")
+}
+
+test "the tally accounts for every order and bunch" {
+  var game = game_in_play()
+  _ = game.play([:set_route(:shed), :push])
+  expect tally(game.yard) == """
+    Orders: 0 filled, 0 missed, 2 open.
+    Filled in a row: 0. The crew's best: 0.
+    Bunches: 10 picked = 9 hanging + 1 packed + 0 spoiled.
+    """
+}
