@@ -1,0 +1,225 @@
+// Plays random games against a plain model that's written from the rules in README.md. It shares
+// the game's types and arrivals, and none of its rules.
+import random
+import ./arrivals { Arrivals }
+import ./bunch { BunchSize, Tag }
+import ./forecast
+import ./game { Game }
+import ./layout { Field, Line, Route }
+import ./moves { Move }
+
+data Fruit { id: Int, size: BunchSize, age: Int }
+data Lorry { leaves_at: Int, wants: List<(BunchSize, Int)> }
+
+// Each list is in the order that its bunches would leave: a queue from its front, and a spur from
+// its mouth.
+type Model {
+  lines: List<List<Fruit>> = List.filled(6, List<Fruit>()),
+  couplings: List<(Int, Int)> = [],
+  lorries: List<Lorry> = [],
+  field: Int = 0,
+  route: Int = 3,
+  hauls: Int = 12,
+  hour: Int = 0,
+  picked: Int = 0,
+  packed: List<Int> = [],
+  spoiled: List<Int> = [],
+  filled: Int = 0,
+  missed: Int = 0,
+}
+
+const capacities = [5, 5, 5, 4, 3, 2]
+const main_line = 2
+const shed = 6
+
+// 0 is green, 1 turning, 2 ripe and 3 spoiled.
+fn Fruit.stage(self) -> Int { @age / 12 }
+
+fn Model.pass_hour(edit self, arrived: Arrivals) {
+  @hour += 1
+  @hauls = min(@hauls + 2, 12)
+  for edit line in @lines {
+    was = copy line
+    for edit fruit in line { fruit.age += 1 }
+    for at in 1..was.size {
+      if was[at - 1].stage() == 2 { line[at].age += 1 }
+      if was[at].stage() == 2 { line[at - 1].age += 1 }
+    }
+
+    for fruit in line {
+      if fruit.stage() == 3 { @spoiled.push(fruit.id) }
+    }
+
+    line.retain(fruit => fruit.stage() < 3)
+  }
+
+  if arrived.pick is some(pick) and @lines[Int(pick.field)].size < 5 {
+    @lines[Int(pick.field)].push(Fruit { id: @picked, size: pick.size, age: pick.age })
+    @picked += 1
+  }
+
+  hour = @hour
+  @missed += @lorries.count(lorry => lorry.leaves_at == hour)
+  @lorries.retain(lorry => lorry.leaves_at != hour)
+  if arrived.order is some(order) and @lorries.size < 3 {
+    wants = order.wanted.map(kind => (kind.size, Int(kind.ripeness)))
+    @lorries.push(Lorry { leaves_at: hour + order.stay, wants })
+  }
+}
+
+// Returns false if the move is refused.
+fn Model.play(edit self, move: Move) -> Bool {
+  match move {
+    :set_field(field) => @field = Int(field)
+    :set_route(route) => @route = 3 + Int(route)
+    :couple(one, other) => return @couple(one, other)
+    :feed => return @haul(@field, main_line)
+    :push => return @haul(main_line, @route)
+    :pull => return @route != shed and @haul(@route, main_line)
+  }
+
+  true
+}
+
+fn Model.couple(edit self, one: Int, other: Int) -> Bool {
+  for line in @lines {
+    one_at = line.find_where(fruit => fruit.id % 99 + 1 == one) else continue
+    other_at = line.find_where(fruit => fruit.id % 99 + 1 == other) else continue
+    ids = line[min(one_at, other_at)..=max(one_at, other_at)].map(fruit => fruit.id)
+    @couplings.retain(((a, b)) => not ids.has(a) and not ids.has(b))
+    for at in 1..ids.size {
+      @couplings.extend([(ids[at - 1], ids[at]), (ids[at], ids[at - 1])])
+    }
+
+    return true
+  }
+
+  false
+}
+
+fn Model.haul(edit self, from: Int, to: Int) -> Bool {
+  var train = copy @lines[from].first_items(1)
+  while @lines[from].get(train.size) is some(next)
+      and @couplings.has((train[train.size - 1].id, next.id)) {
+    train.push(next)
+  }
+
+  if @hauls == 0 or train.is_empty() { return false }
+  if to != shed and @lines[to].size + train.size > capacities[to] { return false }
+
+  var moved = 0
+  for fruit in train {
+    if to == shed {
+      if not @pack(fruit) { break }
+    } else {
+      @lines[to].insert(if from < main_line { @lines[to].size } else { 0 }, fruit)
+    }
+
+    _ = @lines[from].remove(0)
+    moved += 1
+  }
+
+  if moved > 0 { @hauls -= 1 }
+  moved > 0
+}
+
+fn Model.pack(edit self, fruit: Fruit) -> Bool {
+  by_departure = List.filled_by(@lorries.size, at => at).sorted_by(at => @lorries[at].leaves_at)
+  for at in by_departure {
+    want = @lorries[at].wants.find((fruit.size, fruit.stage())) else continue
+    _ = @lorries[at].wants.remove(want)
+    @packed.push(fruit.id)
+    if @lorries[at].wants.is_empty() {
+      _ = @lorries.remove(at)
+      @filled += 1
+    }
+
+    return true
+  }
+
+  false
+}
+
+fn Model.hanging(self) -> List<Fruit> { @lines.flat_map(line => copy line) }
+
+fn expect_same(game: Game, model: Model) {
+  yard = game.yard
+  for line in Line.all {
+    drawn = yard.bunches(line).map(it => Fruit { id: it.serial, size: it.size, age: it.age })
+    expect model.lines[Int(line)] == if Int(line) <= main_line { drawn.reversed() } else { drawn }
+  }
+
+  expect model.lorries == yard.shed.trucks.map(truck => Lorry {
+    leaves_at: yard.hour + truck.hours_left,
+    wants: truck.wanted.map(kind => (kind.size, Int(kind.ripeness))),
+  })
+
+  expect (yard.hauls, yard.picked, yard.spoiled) == (model.hauls, model.picked, model.spoiled.size)
+  expect (yard.shed.packed, yard.shed.filled, yard.shed.missed)
+    == (model.packed.size, model.filled, model.missed)
+
+  // No two hanging bunches share a tag.
+  tags = Line.all.flat_map(line => yard.bunches(line).map(bunch => bunch.tag()))
+  expect Set.of(tags).size == tags.size
+}
+
+fn expect_forecast_comes_true(game: Game, take model: Model) {
+  outlooks = forecast.outlooks(game)
+  expect outlooks.size == model.hanging().size
+  for ahead in 0..=36 {
+    hanging = model.hanging()
+    for outlook in outlooks {
+      fruit = hanging.first_where(it => it.id == outlook.bunch.serial)
+      expect (fruit?.stage() else 3) == Int(outlook.hours[min(ahead, outlook.hours.size - 1)])
+    }
+
+    model.pass_hour(arrivals.draw(game.seed, model.hour))
+  }
+}
+
+// Couplings are mostly of bunches that share a cable.
+fn random_move(edit rng: random.Rng, model: Model) -> Move {
+  line = model.lines[rng.below(6)]
+  tags = line.map(fruit => Tag(fruit.id % 99 + 1)) + [Tag(rng.between(1, 99))]
+  match rng.below(10) {
+    0 => :set_field(Field.all[rng.below(2)])
+    1 => :set_route(Route.all[rng.below(4)])
+    2 => :set_route(:shed)
+    3 | 4 => :couple(tags[rng.below(tags.size)], tags[rng.below(tags.size)])
+    5 => :feed
+    6 | 7 | 8 => :push
+    else => :pull
+  }
+}
+
+// Returns the model as the game left it.
+fn play_against_model(seed: Int, hours: Int) -> Model {
+  var game = Game.new(seed), model = Model {}, rng = random.new(seed)
+  while model.hour < game.yard.hour { model.pass_hour(arrivals.draw(seed, model.hour)) }
+
+  for hour in 0..hours {
+    for _ in 0..rng.below(20) {
+      move = random_move(edit rng, model)
+      was_played = (game.play([move]).size == 1) catch _ { false }
+      expect was_played == model.play(move)
+      expect_same(game, model)
+    }
+
+    if hour % 20 == 0 { expect_forecast_comes_true(game, model) }
+    _ = game.pass_hour()
+    model.pass_hour(arrivals.draw(seed, model.hour))
+    expect_same(game, model)
+  }
+
+  // Every bunch picked is hanging, packed or spoiled, and only one of those.
+  fates = model.hanging().map(fruit => fruit.id) + model.packed + model.spoiled
+  expect fates.sorted() == List.filled_by(model.picked, id => Int(id))
+  model
+}
+
+test "short games agree with the model" (seed: Int) { _ = play_against_model(seed, hours: 25) }
+
+test "long games agree with the model, as tags come round again and orders are filled" {
+  model = play_against_model(each(1..4), hours: 600)
+  expect model.picked > 200 and model.filled > 5 and model.missed > 5
+}
