@@ -93,13 +93,62 @@ pub fn Cable.right_train_size(self) -> Size {
 
 // ## Ripening
 
+// The age that the bunch at this position will have in an hour.
+spec fn next_age(bunches: [Bunch], at: Int) -> Int {
+  (bunches.get(at)?.age else 0) + 1 + ripe_at(bunches, at - 1) + ripe_at(bunches, at + 1)
+}
+
+// This is 1 if there's a ripe bunch at that position, and otherwise 0.
+spec fn ripe_at(bunches: [Bunch], at: Int) -> Int {
+  if 0 <= at < bunches.size and 24 <= bunches[at].age < 36 { 1 } else { 0 }
+}
+
+// The serials of the bunches that won't have spoiled in an hour, in the order that they hang now.
+pub spec fn lasting(bunches: [Bunch]) -> [Int] { lasting_among(bunches, bunches.size) }
+
+// The same, of just the first `count`.
+spec fn lasting_among(bunches: [Bunch], count: Int) -> [Int] {
+  if not 0 < count <= bunches.size { return [] }
+  earlier = lasting_among(bunches, count - 1)
+  if next_age(bunches, count - 1) < 36 {
+    earlier + [Int(bunches[count - 1].serial)]
+  } else {
+    earlier
+  }
+}
+
+pub spec fn serials(bunches: [Bunch]) -> [Int] { bunches.map(bunch => Int(bunch.serial)) }
+
+// Returns the bunches that spoiled.
+pub fn Cable.pass_hour(edit self) -> List<Bunch> {
+  claim serials(@bunches) == lasting(old @bunches)
+  claim @bunches.size + result.size == old @bunches.size
+
+  @ripen()
+  proof unspoiled_are_lasting(old @bunches, @bunches, @bunches.size)
+  @cut_down_spoiled()
+}
+
+proof fn unspoiled_are_lasting(was: [Bunch], aged: [Bunch], count: Int) {
+  require 0 <= count <= aged.size and aged.size == was.size
+  require every at, bunch in aged {
+    bunch.serial == was[at].serial and bunch.age == next_age(was, at)
+  }
+
+  claim serials(aged[..count].filter(bunch => bunch.age < 36)) == lasting_among(was, count)
+
+  if count > 0 {
+    unspoiled_are_lasting(was, aged, count - 1)
+    prove aged[..count] == aged[..count - 1] + [aged[count - 1]]
+  }
+}
+
 // Ages every bunch by an hour, and by one more for each neighbor that was ripe as the hour began.
-pub fn Cable.ripen(edit self) {
+fn Cable.ripen(edit self) {
   claim @bunches.size == old @bunches.size
   claim every at, was in old @bunches {
     @bunches[at] == Bunch { ..was, age: @bunches[at].age }
-      and @bunches[at].age
-        == was.age + 1 + ripe_at(old @bunches, at - 1) + ripe_at(old @bunches, at + 1)
+      and @bunches[at].age == next_age(old @bunches, at)
   }
 
   @bunches = List.filled_by(@bunches.size, at => {
@@ -112,13 +161,8 @@ fn ripe_neighbors(bunches: [Bunch], at: Size) -> Size {
   [at - 1, at + 1].count(beside => bunches.get(beside) is some(bunch) and bunch.is_ripe())
 }
 
-// This is 1 if there's a ripe bunch at that position, and otherwise 0.
-spec fn ripe_at(bunches: [Bunch], at: Int) -> Int {
-  if 0 <= at < bunches.size and 24 <= bunches[at].age < 36 { 1 } else { 0 }
-}
-
 // Removes the spoiled bunches and returns them. The rest close up.
-pub fn Cable.cut_down_spoiled(edit self) -> List<Bunch> {
+fn Cable.cut_down_spoiled(edit self) -> List<Bunch> {
   claim @bunches == (old @bunches).filter(bunch => bunch.age < 36)
   claim result == (old @bunches).filter(bunch => bunch.age >= 36)
   claim @bunches.size + result.size == old @bunches.size

@@ -5,8 +5,7 @@ fn cable_of(ages: [Size]) -> Cable {
 
 fn ages_after_an_hour(ages: [Size]) -> List<Size> {
   var cable = cable_of(ages)
-  cable.ripen()
-  _ = cable.cut_down_spoiled()
+  _ = cable.pass_hour()
   cable.bunches.map(bunch => bunch.age)
 }
 
@@ -28,7 +27,6 @@ test "a bunch still hastens its neighbors in the hour that it spoils" {
 test "a train parts where a bunch spoils" {
   var cable = cable_of([0, 0, 35, 0])
   cable.couple(0, 3)
-  cable.ripen()
-  _ = cable.cut_down_spoiled()
+  _ = cable.pass_hour()
   expect (cable.left_train_size(), cable.right_train_size()) == (2, 1)
 }

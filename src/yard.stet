@@ -3,7 +3,7 @@ import arrays
 import server/store
 import ./arrivals { Arrivals, Pick }
 import ./bunch { Bunch, Kind, Tag }
-import ./cable { Cable }
+import ./cable { Cable, lasting, serials }
 import ./layout { Field, Line, Route }
 import ./moves { Event, Move, Packing, Refusal }
 import ./shed { Shed, Truck }
@@ -202,14 +202,20 @@ pub type Happening =
   | truck_came(Truck)
 
 pub fn Yard.pass_hour(edit self, arrived: Arrivals) -> List<Happening> {
+  // **Order.** An hour takes the spoiled bunches off each cable and leaves the rest in order. The
+  // only bunch that it can add is a new one, at the back of a field line.
+  claim every line: Line {
+    serials(@bunches(line)) == lasting((old self).bunches(line))
+      or (line is :east | :west
+        and serials(@bunches(line)) == [Int(old @picked)] + lasting((old self).bunches(line)))
+  }
+
+  claim @shed.packed == old @shed.packed and @shed.filled == old @shed.filled
+
   @hour += 1
   @hauls = min(@hauls + hauls_per_hour, max_hauls)
 
-  var happened = List<Happening>()
-  for line in Line.all {
-    for bunch in @ripen(line) { happened.push(:spoiled(bunch, line)) }
-  }
-
+  var happened = @ripen_all()
   if arrived.pick is some(pick) and @hang(pick) is some(bunch) {
     happened.push(:picked(bunch, pick.field.line))
   }
@@ -222,11 +228,27 @@ pub fn Yard.pass_hour(edit self, arrived: Arrivals) -> List<Happening> {
   happened
 }
 
+fn Yard.ripen_all(edit self) -> List<Happening> {
+  claim every line: Line { serials(@bunches(line)) == lasting((old self).bunches(line)) }
+
+  var happened = List<Happening>()
+  for done, line in Line.all {
+    invariant every at in 0..done {
+      serials(@cables[at].bunches) == lasting((old @cables)[at].bunches)
+    }
+
+    invariant every at in done..6 { @cables[at].bunches == (old @cables)[at].bunches }
+
+    happened.append(@ripen(line).map(bunch => Happening.spoiled(bunch, line)))
+  }
+
+  happened
+}
+
 // Returns the bunches that spoiled.
 fn Yard.ripen(edit self, line: Line) -> List<Bunch> {
   edit cable = @cables[Int(line)]
-  cable.ripen()
-  spoiled = cable.cut_down_spoiled()
+  spoiled = cable.pass_hour()
   @spoiled += spoiled.size
   spoiled
 }
