@@ -1,7 +1,7 @@
 // These tests run the real main on a simulated network, disk and clock.
 import tasks
 import server/scenarios {
-  checkpoint, power_loss, send_sigterm, set_disk_fault, start, wait, write_bytes,
+  checkpoint, power_loss, send_sigterm, set_disk_fault, start, wait, write_bytes, write_bytes_until,
 }
 
 with scenarios
@@ -190,5 +190,17 @@ test "players who move at once each hear of the other's move exactly once" {
     )
     expect (ann.count("* bo: "), ann.count("* ann: ")) == (1, 0)
     expect (bo.count("* ann: "), bo.count("* bo: ")) == (1, 0)
+  })
+}
+
+test "a flood of lines is slowed to ten a second, and every one is answered" {
+  with_server(() => {
+    join("ann")
+    since = checkpoint()
+    flood = "tally\n".repeat(100)
+    reply =
+      write_bytes_until("ann", flood, 20s, it => it.bytes().utf8_lossy().count("Bunches: ") == 100)
+    expect reply.bytes().utf8_lossy().count("Bunches: ") == 100
+    expect 4_500 <= checkpoint().at - since.at <= 5_500
   })
 }

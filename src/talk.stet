@@ -2,6 +2,7 @@
 // replies, in lines that begin with a star.
 import error
 import net
+import rate_limit
 import tasks
 import server/listener
 import ./forecast
@@ -13,6 +14,10 @@ import ./view
 import ./wording
 
 const max_line_size = 1_024
+
+// Switches and couplings cost no hauls, so this is what keeps a runaway client from flooding the
+// disk and the news.
+const pace = rate_limit.BucketLimit { n: 10, per: 1s, burst: 50 }
 
 pub const options: listener.Options = listener.Options {
   idle_timeout: 5m,  // to give a name
@@ -38,7 +43,9 @@ pub fn handle_connection(edit connection: listener.Connection) {
   connection.send(
     "Welcome to the crew, {name}. Type help for the rules.\n{view.look(current_game().yard)}\n\n"
   )
+  var allowance = rate_limit.Bucket.full(pace, Clock.monotonic())
   loop {
+    wait_for_turn(edit connection, edit allowance)
     request = protocol.parse(player.read_line(edit connection))
     reply = if request is some(known) {
       player.respond(known)
@@ -48,6 +55,13 @@ pub fn handle_connection(edit connection: listener.Connection) {
 
     connection.send("{reply}\n\n")
     if request is some(:quit) { return }
+  }
+}
+
+fn wait_for_turn(edit connection: listener.Connection, edit allowance: rate_limit.Bucket) {
+  while allowance.try_take(pace, Clock.monotonic()) is :wait(delay) {
+    connection.flush()
+    if tasks.sleep(delay) is not :woke { fail listener.EndReason.aborted }
   }
 }
 

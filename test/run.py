@@ -1,8 +1,10 @@
 #!/usr/bin/env python3
 """Checks the built server on real sockets. The test runner sets PROGRAM and PORT."""
 import os
+import re
 import socket
 import subprocess
+import time
 from contextlib import contextmanager
 
 PORT = int(os.environ["PORT"])
@@ -43,8 +45,33 @@ class Player:
         return self.reply()
 
 
-with server("--hour", "1h") as process:
+# A large crew races for the same hauls, and a kill loses none of the moves that were confirmed.
+with server("--hour", "1h", "--seed", "1"):
     crew = [Player(f"player{number}") for number in range(200)]
-    assert len({player.ask("look") for player in crew}) == 1
+    assert crew[0].ask("feed east; push a").startswith("Hauled")
+    for player in crew:
+        player.send("pull a; push a")
+    replies = [player.reply() for player in crew]
+    assert sum(reply.startswith("Hauled") for reply in replies) == 5
+    assert sum("no hauls left" in reply for reply in replies) == 195
+
+    # This is the longest line that's allowed, made of the move with the longest reply.
+    longest = ("couple 3 8;" * 93).ljust(1024)
+    assert crew[0].ask(longest).count("Coupled") == 93
+    assert crew[0].ask(f"try {longest[:1012]}").count("Coupled") == 92
+    yard = crew[0].ask("look")
+
+with server("--hour", "1h"):
+    assert Player("ann").ask("look") == yard
+
+# The game runs on for hundreds of hours, beside a player who never reads.
+with server("--hour", "1ms") as process:
+    deaf, ann = Player("deaf"), Player("ann")
+    deadline = time.monotonic() + 50
+    while int(re.match(r"Hour (\d+)", ann.ask("look"))[1]) < 300:
+        assert time.monotonic() < deadline, "the clock has stalled"
+    picked, hanging, packed, spoiled = map(int, re.findall(r"\d+", ann.ask("tally"))[-4:])
+    assert picked == hanging + packed + spoiled and spoiled > 50
+
     process.terminate()
     assert process.wait(10) == 0
