@@ -204,3 +204,11 @@ test "a flood of lines is slowed to ten a second, and every one is answered" {
     expect 4_500 <= checkpoint().at - since.at <= 5_500
   })
 }
+
+test "a long line of free moves is one line of news" {
+  with_server(() => {
+    for player in ["ann", "bo"] { join(player) }
+    _ = send("ann", "{"couple 3 8;".repeat(90)} uncouple 2")
+    expect listen("bo") == "* ann: Uncoupled 02Lt.\n"
+  })
+}

@@ -60,9 +60,14 @@ fn packing(packed: Packing) -> Text {
 
 fn labels(train: [Bunch]) -> Text { train.map(bunch => label(bunch)).join(" ") }
 
-// Tells the rest of the crew what a player did.
+// Tells the rest of the crew what a player hauled, or else just their last move. Other moves are
+// free, so a line full of them would flood everyone's screen.
 pub fn crew_news(name: Str, happened: [Event]) -> Text {
-  events(happened).lines().map(line => "{name}: {line}").join("\n")
+  hauls = happened.filter(event => event is :hauled(_, _, _) | :delivered(_, _))
+  events(if hauls.is_empty() { happened.last_items(1) } else { hauls })
+    .lines()
+    .map(line => "{name}: {line}")
+    .join("\n")
 }
 
 pub fn hour_news(yard: Yard, happened: [Happening]) -> Text {
