@@ -41,7 +41,12 @@ pub table ripeness_at(age: Size) -> Ripeness {
 
 pub fn Bunch.ripeness(self) -> Ripeness { ripeness_at(@age) }
 
-pub fn Bunch.kind(self) -> Kind { Kind { size: @size, ripeness: @ripeness() } }
+pub fn Bunch.kind(self) -> Kind {
+  // The shed's claims rest on this: each stage of ripeness is twelve of age.
+  claim result.size == @size and Int(result.ripeness) == min(@age / 12, 3)
+
+  Kind { size: @size, ripeness: @ripeness() }
+}
 
 pub fn Bunch.is_ripe(self) -> Bool { @ripeness() is :ripe }
 

@@ -212,3 +212,14 @@ test "a long line of free moves is one line of news" {
     expect listen("bo") == "* ann: Uncoupled 02Lt.\n"
   })
 }
+
+test "the README's opening plays as it says" {
+  with_server(() => {
+    join("ann")
+    expect send("ann", "couple 3 2; feed east; push shed")
+      .contains("truck 1, which still wants St Sr.")
+    expect send("ann", "couple 5 4; feed; push a").contains("05Mt==04Mt--]")
+    expect send("ann", "feed west; push shed")
+      .starts_with("No: can't push, as no open order wants 01Mt.")
+  })
+}
