@@ -14,3 +14,18 @@ SPEC.md is a short brief, so these were decided here.
 4. Every bunch picked is hanging, packed or spoiled.
 5. A ripe bunch hastens those next to it and no others, and if nobody hauls, the forecast comes true.
 6. My line of moves happens whole or not at all, whatever the rest of the crew is doing, and once it's confirmed no crash undoes it.
+
+## Other rules that a player would notice
+- A name is 1 to 16 ASCII letters or digits, and two players may share one. A bad name, or five minutes without one, closes the connection. After that a player may stay silent for good.
+- Commands ignore case. A line over 1,024 bytes closes the connection, and so does one that takes over 30 seconds to arrive.
+- After a burst of 50 lines, a connection is slowed to ten a second.
+- A refusal begins with `No:` and costs nothing. A push to the shed is refused if its first bunch fits no order.
+- A reply that begins with `Unsure:` means that the disk failed partway, and the moves may have been saved.
+- While the game can't be saved, moves are refused and no hour passes.
+- Tags run from 1 to 99, and then start again.
+- A bunch is picked at an age from 0 to 8. In an hour, bunches ripen and spoil first, then one is picked, then trucks leave, and then one comes.
+- Neighbors count as they were when the hour began. When a bunch spoils, those beside it become neighbors, and its train parts there.
+- If two trucks that want a bunch leave in the same hour, the one that came first gets it.
+- Orders are drawn without looking at the cables, so some can't be filled. Bunches on a truck that leaves short still count as packed.
+- The news tells of other players' hauls, or of their last move if a line has no haul. It isn't saved, and a player who falls over 200 items behind is told that they missed some.
+- `--seed` is ignored once a game has been saved.
