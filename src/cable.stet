@@ -137,10 +137,7 @@ proof fn unspoiled_are_lasting(was: [Bunch], aged: [Bunch], count: Int) {
 
   claim serials(aged[..count].filter(bunch => bunch.age < 36)) == lasting_among(was, count)
 
-  if count > 0 {
-    unspoiled_are_lasting(was, aged, count - 1)
-    prove aged[..count] == aged[..count - 1] + [aged[count - 1]]
-  }
+  if count > 0 { unspoiled_are_lasting(was, aged, count - 1) }
 }
 
 // Ages every bunch by an hour, and by one more for each neighbor that was ripe as the hour began.

@@ -233,6 +233,7 @@ fn Yard.ripen_all(edit self) -> List<Happening> {
 
   var happened = List<Happening>()
   for done, line in Line.all {
+    // The cables that are done have ripened, and the rest are untouched.
     invariant every at in 0..done {
       serials(@cables[at].bunches) == lasting((old @cables)[at].bunches)
     }
