@@ -1,5 +1,4 @@
 // The plantation's cableway, and its rules. Nothing here waits or reads the clock.
-import arrays
 import server/store
 import ./arrivals { Arrivals, Pick }
 import ./bunch { Bunch, Kind, Tag }
@@ -30,7 +29,9 @@ pub type Yard {
 pub Yard is store.Row
 
 pub fn Yard.new() -> Yard {
-  Yard { cables: arrays.map(Line.all, line => Cable(line.capacity)) }
+  var cables = [Cable(0), Cable(0), Cable(0), Cable(0), Cable(0), Cable(0)]
+  for line in Line.all { cables[Int(line)] = Cable(line.capacity) }
+  Yard { cables }
 }
 
 pub fn Yard.cable(self, line: Line) -> read Cable { @cables[Int(line)] }
