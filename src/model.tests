@@ -1,15 +1,16 @@
 // Plays random games against a plain model that's written from the rules in README.md. It shares
 // the game's types and arrivals, and none of its rules.
 import random
-import ./arrivals { Arrivals }
-import ./bunch { BunchSize, Tag }
+import ./arrivals { Arrivals, Order, Pick }
+import ./bunch { BunchSize, Kind, Tag }
 import ./forecast
 import ./game { Game }
 import ./layout { Field, Line, Route }
 import ./moves { Move }
+import ./yard { Yard }
 
 data Fruit { id: Int, size: BunchSize, age: Int }
-data Lorry { leaves_at: Int, wants: List<(BunchSize, Int)> }
+data Lorry { number: Int, leaves_at: Int, wants: List<(BunchSize, Int)> }
 
 // Each list is in the order that its bunches would leave: a queue from its front, and a spur from
 // its mouth.
@@ -24,8 +25,7 @@ type Model {
   picked: Int = 0,
   packed: List<Int> = [],
   spoiled: List<Int> = [],
-  filled: Int = 0,
-  missed: Int = 0,
+  outcomes: Text = "",  // an F for each order that was filled, and an M for each that was missed
 }
 
 const capacities = [5, 5, 5, 4, 3, 2]
@@ -59,11 +59,12 @@ fn Model.pass_hour(edit self, arrived: Arrivals) {
   }
 
   hour = @hour
-  @missed += @lorries.count(lorry => lorry.leaves_at == hour)
+  @outcomes.add("M".repeat(@lorries.count(lorry => lorry.leaves_at == hour)))
   @lorries.retain(lorry => lorry.leaves_at != hour)
   if arrived.order is some(order) and @lorries.size < 3 {
     wants = order.wanted.map(kind => (kind.size, Int(kind.ripeness)))
-    @lorries.push(Lorry { leaves_at: hour + order.stay, wants })
+    number = @outcomes.size + @lorries.size + 1
+    @lorries.push(Lorry { number, leaves_at: hour + order.stay, wants })
   }
 }
 
@@ -131,7 +132,7 @@ fn Model.pack(edit self, fruit: Fruit) -> Bool {
     @packed.push(fruit.id)
     if @lorries[at].wants.is_empty() {
       _ = @lorries.remove(at)
-      @filled += 1
+      @outcomes.add("F")
     }
 
     return true
@@ -142,21 +143,32 @@ fn Model.pack(edit self, fruit: Fruit) -> Bool {
 
 fn Model.hanging(self) -> List<Fruit> { @lines.flat_map(line => copy line) }
 
-fn expect_same(game: Game, model: Model) {
-  yard = game.yard
+fn Model.filled(self) -> Int { @outcomes.count("F") }
+
+fn Model.missed(self) -> Int { @outcomes.count("M") }
+
+// The length of each run of filled orders. The last is the one that's still going.
+fn Model.streaks(self) -> List<Int> { @outcomes.split('M').map(run => Int(run.size)) }
+
+fn expect_same(yard: Yard, model: Model) {
   for line in Line.all {
     drawn = yard.bunches(line).map(it => Fruit { id: it.serial, size: it.size, age: it.age })
     expect model.lines[Int(line)] == if Int(line) <= main_line { drawn.reversed() } else { drawn }
   }
 
   expect model.lorries == yard.shed.trucks.map(truck => Lorry {
+    number: truck.number,
     leaves_at: yard.hour + truck.hours_left,
     wants: truck.wanted.map(kind => (kind.size, Int(kind.ripeness))),
   })
 
   expect (yard.hauls, yard.picked, yard.spoiled) == (model.hauls, model.picked, model.spoiled.size)
   expect (yard.shed.packed, yard.shed.filled, yard.shed.missed)
-    == (model.packed.size, model.filled, model.missed)
+    == (model.packed.size, model.filled(), model.missed())
+  expect (yard.hour, Int(yard.field), 3 + Int(yard.route)) == (model.hour, model.field, model.route)
+
+  streaks = model.streaks()
+  expect streaks.last() == yard.shed.streak and streaks.max() == yard.shed.best_streak
 
   // No two hanging bunches share a tag.
   tags = Line.all.flat_map(line => yard.bunches(line).map(bunch => bunch.tag()))
@@ -202,13 +214,13 @@ fn play_against_model(seed: Int, hours: Int) -> Model {
       move = random_move(edit rng, model)
       was_played = (game.play([move]).size == 1) catch _ { false }
       expect was_played == model.play(move)
-      expect_same(game, model)
+      expect_same(game.yard, model)
     }
 
     if hour % 20 == 0 { expect_forecast_comes_true(game, model) }
     _ = game.pass_hour()
     model.pass_hour(arrivals.draw(seed, model.hour))
-    expect_same(game, model)
+    expect_same(game.yard, model)
   }
 
   // Every bunch picked is hanging, packed or spoiled, and only one of those.
@@ -221,5 +233,29 @@ test "short games agree with the model" (seed: Int) { _ = play_against_model(see
 
 test "long games agree with the model, as tags come round again and orders are filled" {
   model = play_against_model(each(1..4), hours: 600)
-  expect model.picked > 200 and model.filled > 5 and model.missed > 5
+  expect model.picked > 200 and model.filled() > 5 and model.missed() > 5
+}
+
+// Random crews seldom fill two orders in a row, so here each truck wants just what was picked.
+test "long streaks agree with the model, and the best one outlasts a miss" {
+  arrived = Arrivals {
+    pick: Pick { field: :east, size: :small, age: 0 },
+    order: Order { wanted: [Kind { size: :small, ripeness: :green }], stay: 1 },
+  }
+
+  var yard = Yard.new(), model = Model {}
+  for hour in 0..700 {
+    _ = yard.pass_hour(arrived)
+    model.pass_hour(arrived)
+    if hour is 20 | 320 { continue }
+
+    for move in [Move.feed, :set_route(:shed), :push] {
+      _ = yard.play(move)
+      expect model.play(move)
+    }
+
+    expect_same(yard, model)
+  }
+
+  expect model.streaks() == [20, 299, 379]
 }
