@@ -4,7 +4,7 @@ import random
 import ./arrivals { Arrivals, Order, Pick }
 import ./bunch { BunchSize, Kind, Tag }
 import ./forecast
-import ./game { Game }
+import ./game { Game, Refused }
 import ./layout { Field, Line, Route }
 import ./moves { Move }
 import ./yard { Yard }
@@ -80,6 +80,17 @@ fn Model.play(edit self, move: Move) -> Bool {
   }
 
   true
+}
+
+// Returns the position of the move that's refused, if one is, and then plays none of them.
+fn Model.play_line(edit self, line: [Move]) -> Int? {
+  var trial = copy self
+  for at, move in line {
+    if not trial.play(move) { return at }
+  }
+
+  self = trial
+  none
 }
 
 fn Model.couple(edit self, one: Int, other: Int) -> Bool {
@@ -204,6 +215,36 @@ fn random_move(edit rng: random.Rng, model: Model) -> Move {
   }
 }
 
+// Random moves are often refused, so all but the last of these are ones that the model accepts.
+fn random_line(edit rng: random.Rng, take model: Model, size: Int) -> List<Move> {
+  var line = List<Move>()
+  while line.size < size - 1 {
+    move = random_move(edit rng, model)
+    if model.play(move) { line.push(move) }
+  }
+
+  line + [random_move(edit rng, model)]
+}
+
+// Most lines are a single move. The longest that a player can type has 292, as "push a;" is two.
+fn random_line_size(edit rng: random.Rng) -> Int {
+  match rng.below(200) {
+    0 => rng.between(21, 300)
+    1..=10 => rng.between(2, 20)
+    else => 1
+  }
+}
+
+fn play_on_both(edit game: Game, edit model: Model, line: [Move]) {
+  if model.play_line(line) is some(at) {
+    expect game.play(line) fails Refused { index, .. } and index == at
+  } else {
+    expect game.play(line).size == line.size
+  }
+
+  expect_same(game.yard, model)
+}
+
 // Returns the model as the game left it.
 fn play_against_model(seed: Int, hours: Int) -> Model {
   var game = Game.new(seed), model = Model {}, rng = random.new(seed)
@@ -211,10 +252,9 @@ fn play_against_model(seed: Int, hours: Int) -> Model {
 
   for hour in 0..hours {
     for _ in 0..rng.below(20) {
-      move = random_move(edit rng, model)
-      was_played = (game.play([move]).size == 1) catch _ { false }
-      expect was_played == model.play(move)
-      expect_same(game.yard, model)
+      size = random_line_size(edit rng)
+      line = random_line(edit rng, model, size)
+      play_on_both(edit game, edit model, line)
     }
 
     if hour % 20 == 0 { expect_forecast_comes_true(game, model) }
