@@ -48,6 +48,38 @@ pub fn Shed.pass_hour(edit self) -> List<Truck> {
   leaving
 }
 
+// What an hour does to the shed, when it brings this order.
+pub spec fn is_hour_at_shed(before: Shed, order: Order?, after: Shed) -> Bool {
+  staying = before.trucks.filter(truck => truck.hours_left > 1)
+  leaving = before.trucks.size - staying.size
+
+  // A truck that stays wants just what it did, and has an hour less.
+  after.trucks.size >= staying.size
+    and every at, was in staying {
+      after.trucks[at].number == was.number
+        and after.trucks[at].wanted == was.wanted
+        and after.trucks[at].hours_left == was.hours_left - 1
+    }
+    and is_admitted(order, staying.size, before.orders + 1, after.trucks[staying.size..])
+    and after.missed == before.missed + leaving
+    and after.streak == (if leaving > 0 { 0 } else { before.streak })
+    and after.best_streak == before.best_streak
+    and after.filled == before.filled
+    and after.packed == before.packed
+}
+
+// The order's truck comes if there's a dock for it, and no other does.
+spec fn is_admitted(order: Order?, docks_in_use: Int, number: Int, came: [Truck]) -> Bool {
+  if order is some(placed) and docks_in_use < 3 {
+    came.size == 1
+      and came[0].number == number
+      and came[0].wanted == placed.wanted
+      and came[0].hours_left == placed.stay
+  } else {
+    came.size == 0
+  }
+}
+
 // How many bunches of this kind the open orders still ask for.
 pub spec fn Shed.demand(self, kind: Kind) -> Int {
   @trucks.sum(truck => truck.wanted.count(wanted => wanted == kind))

@@ -5,7 +5,7 @@ import ./bunch { Bunch, Kind, Tag }
 import ./cable { Cable, lasting, serials }
 import ./layout { Field, Line, Route }
 import ./moves { Event, Move, Packing, Refusal }
-import ./shed { Shed, Truck }
+import ./shed { is_hour_at_shed, Shed, Truck }
 
 // The winch is what makes the puzzle: the whole crew shares its hauls.
 pub const hauls_per_hour = 2
@@ -212,6 +212,9 @@ pub fn Yard.pass_hour(edit self, arrived: Arrivals) -> List<Happening> {
   }
 
   claim @shed.packed == old @shed.packed and @shed.filled == old @shed.filled
+
+  // **The shed.** An open order keeps its wants until its truck's time is up.
+  claim is_hour_at_shed(old @shed, arrived.order, @shed)
 
   @hour += 1
   @hauls = min(@hauls + hauls_per_hour, max_hauls)
