@@ -104,6 +104,8 @@ pub fn Shed.receive(edit self, bunch: Bunch) -> Truck? {
   claim @filled
     == old @filled + if result is some(truck) and truck.wanted.size == 0 { 1 } else { 0 }
 
+  claim if result is not none { is_packed(old self, [bunch], self) }
+
   at = @soonest_truck_for(bunch.kind()) else return none
   edit wanted = @trucks[at].wanted
   _ = wanted.remove(wanted.find(bunch.kind()) else panic("this truck wants it"))
@@ -116,7 +118,51 @@ pub fn Shed.receive(edit self, bunch: Bunch) -> Truck? {
   @trucks.remove(at)
 }
 
+// What packing these bunches does to the shed. They arrive from the end of the list.
+pub spec fn is_packed(before: Shed, bunches: [Bunch], after: Shed) -> Bool {
+  left_full = before.trucks.size - after.trucks.size
+  after.trucks == loaded(before.trucks, bunches)
+    and after.packed == before.packed + bunches.size
+    and after.filled == before.filled + left_full
+    and after.missed == before.missed
+    and after.streak == before.streak + left_full
+    and after.best_streak
+      == if left_full > 0 { max(before.best_streak, after.streak) } else { before.best_streak }
+}
+
+// The trucks that are still there once these bunches are packed, with what they still want.
+pub spec fn loaded(trucks: [Truck], bunches: [Bunch]) -> [Truck] {
+  claim result.size <= trucks.size
+
+  last_to_arrive = bunches.first() else return trucks
+  with_one_packed(loaded(trucks, bunches[1..]), last_to_arrive.kind())
+}
+
+spec fn with_one_packed(trucks: [Truck], kind: Kind) -> [Truck] {
+  at = trucks.find_where(truck => is_due_first(trucks, truck, kind)) else return trucks
+  truck = trucks[at]
+  request = truck.wanted.find(kind) else return trucks
+  wanted = truck.wanted.without(request)
+  if wanted.size == 0 {
+    trucks.without(at)
+  } else {
+    trucks.with_item_at(at, Truck { ..truck, wanted })
+  }
+}
+
+// The truck wants this kind, and no other that does leaves sooner.
+spec fn is_due_first(trucks: [Truck], truck: Truck, kind: Kind) -> Bool {
+  truck.wanted.has(kind) and every other in trucks {
+    not other.wanted.has(kind) or truck.hours_left <= other.hours_left
+  }
+}
+
 fn Shed.soonest_truck_for(self, kind: Kind) -> Size? {
+  claim (result is not none) == @trucks.any(truck => truck.wanted.has(kind))
+  claim if result is some(at) {
+    @trucks.find_where(truck => is_due_first(@trucks, truck, kind)) == at
+  }
+
   var soonest: Size? = none
   for at, truck in @trucks {
     if not truck.wanted.has(kind) { continue }

@@ -5,7 +5,7 @@ import ./bunch { Bunch, Kind, Tag }
 import ./cable { Cable, lasting, serials }
 import ./layout { Field, Line, Route }
 import ./moves { Event, Move, Packing, Refusal }
-import ./shed { is_hour_at_shed, Shed, Truck }
+import ./shed { is_hour_at_shed, is_packed, Shed, Truck }
 
 // The winch is what makes the puzzle: the whole crew shares its hauls.
 pub const hauls_per_hour = 2
@@ -114,6 +114,7 @@ spec fn is_delivered(before: Yard, after: Yard) -> Bool {
       before.shed.demand(kind) - after.shed.demand(kind)
         == was[kept.size..].count(bunch => bunch.kind() == kind)
     }
+    and is_packed(before.shed, was[kept.size..], after.shed)
 }
 
 spec fn is_in_same_order(before: [Bunch], after: [Bunch]) -> Bool {
