@@ -103,25 +103,21 @@ spec fn ripe_at(bunches: [Bunch], at: Int) -> Int {
   if 0 <= at < bunches.size and 24 <= bunches[at].age < 36 { 1 } else { 0 }
 }
 
-// The serials of the bunches that won't have spoiled in an hour, in the order that they hang now.
-pub spec fn lasting(bunches: [Bunch]) -> [Int] { lasting_among(bunches, bunches.size) }
+// The bunches that won't have spoiled in an hour, in the order that they hang now. Each has the age
+// that it will have then, and is otherwise the same.
+pub spec fn lasting(bunches: [Bunch]) -> [Bunch] { lasting_among(bunches, bunches.size) }
 
 // The same, of just the first `count`.
-spec fn lasting_among(bunches: [Bunch], count: Int) -> [Int] {
+spec fn lasting_among(bunches: [Bunch], count: Int) -> [Bunch] {
   if not 0 < count <= bunches.size { return [] }
   earlier = lasting_among(bunches, count - 1)
-  if next_age(bunches, count - 1) < 36 {
-    earlier + [Int(bunches[count - 1].serial)]
-  } else {
-    earlier
-  }
+  age = next_age(bunches, count - 1)
+  if age < 36 { earlier + [Bunch { ..bunches[count - 1], age }] } else { earlier }
 }
-
-pub spec fn serials(bunches: [Bunch]) -> [Int] { bunches.map(bunch => Int(bunch.serial)) }
 
 // Returns the bunches that spoiled.
 pub fn Cable.pass_hour(edit self) -> List<Bunch> {
-  claim serials(@bunches) == lasting(old @bunches)
+  claim @bunches == lasting(old @bunches)
   claim @bunches.size + result.size == old @bunches.size
 
   @ripen()
@@ -132,10 +128,10 @@ pub fn Cable.pass_hour(edit self) -> List<Bunch> {
 proof fn unspoiled_are_lasting(was: [Bunch], aged: [Bunch], count: Int) {
   require 0 <= count <= aged.size and aged.size == was.size
   require every at, bunch in aged {
-    bunch.serial == was[at].serial and bunch.age == next_age(was, at)
+    bunch == Bunch { ..was[at], age: bunch.age } and bunch.age == next_age(was, at)
   }
 
-  claim serials(aged[..count].filter(bunch => bunch.age < 36)) == lasting_among(was, count)
+  claim aged[..count].filter(bunch => bunch.age < 36) == lasting_among(was, count)
 
   if count > 0 { unspoiled_are_lasting(was, aged, count - 1) }
 }

@@ -2,7 +2,7 @@
 import server/store
 import ./arrivals { Arrivals, Pick }
 import ./bunch { Bunch, Kind, Tag }
-import ./cable { Cable, lasting, serials }
+import ./cable { Cable, lasting }
 import ./layout { Field, Line, Route }
 import ./moves { Event, Move, Packing, Refusal }
 import ./shed { is_hour_at_shed, is_packed, Shed, Truck }
@@ -204,12 +204,11 @@ pub type Happening =
   | truck_came(Truck)
 
 pub fn Yard.pass_hour(edit self, arrived: Arrivals) -> List<Happening> {
-  // **Order.** An hour takes the spoiled bunches off each cable and leaves the rest in order. The
-  // only bunch that it can add is a new one, at the back of a field line.
+  // **Order and ripening.** An hour ages each cable's bunches, takes the spoiled ones off and
+  // leaves the rest in order. The only bunch that it adds is the one that was picked, if there's
+  // room.
   claim every line: Line {
-    serials(@bunches(line)) == lasting((old self).bunches(line))
-      or (line is :east | :west
-        and serials(@bunches(line)) == [Int(old @picked)] + lasting((old self).bunches(line)))
+    @bunches(line) == newly_hung(old self, arrived.pick, line) + lasting((old self).bunches(line))
   }
 
   claim @shed.packed == old @shed.packed and @shed.filled == old @shed.filled
@@ -233,15 +232,24 @@ pub fn Yard.pass_hour(edit self, arrived: Arrivals) -> List<Happening> {
   happened
 }
 
+// What the pickers add to the back of this line in the coming hour.
+spec fn newly_hung(before: Yard, pick: Pick?, line: Line) -> [Bunch] {
+  brought = pick else return []
+  if brought.field.line != line
+      or lasting(before.bunches(line)).size >= before.cable(line).capacity {
+    return []
+  }
+
+  [Bunch { serial: before.picked, size: brought.size, age: brought.age }]
+}
+
 fn Yard.ripen_all(edit self) -> List<Happening> {
-  claim every line: Line { serials(@bunches(line)) == lasting((old self).bunches(line)) }
+  claim every line: Line { @bunches(line) == lasting((old self).bunches(line)) }
 
   var happened = List<Happening>()
   for done, line in Line.all {
     // The cables that are done have ripened, and the rest are untouched.
-    invariant every at in 0..done {
-      serials(@cables[at].bunches) == lasting((old @cables)[at].bunches)
-    }
+    invariant every at in 0..done { @cables[at].bunches == lasting((old @cables)[at].bunches) }
 
     invariant every at in done..6 { @cables[at].bunches == (old @cables)[at].bunches }
 
