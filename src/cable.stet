@@ -109,6 +109,15 @@ pub spec fn lasting(bunches: [Bunch]) -> [Bunch] { lasting_among(bunches, bunche
 
 // The same, of just the first `count`.
 spec fn lasting_among(bunches: [Bunch], count: Int) -> [Bunch] {
+  claim every bunch in result {
+    bunch.age < 36 and any was in bunches { was.serial == bunch.serial and was.age < bunch.age }
+  }
+
+  claim every serial: Int {
+    result.count(bunch => bunch.serial == serial)
+      <= bunches[..count.clamp(0, bunches.size)].count(bunch => bunch.serial == serial)
+  }
+
   if not 0 < count <= bunches.size { return [] }
   earlier = lasting_among(bunches, count - 1)
   age = next_age(bunches, count - 1)

@@ -26,6 +26,25 @@ pub type Yard {
   // Every bunch picked is hanging, packed or spoiled.
   claim @picked == @cables.sum(cable => cable.bunches.size) + @shed.packed + @spoiled
 
+  // No bunch hangs twice.
+  // allow(slow-guard): the cables hold 24 bunches in all.
+  claim every cable in @cables {
+    every bunch in cable.bunches { times_hung(@cables, bunch.serial) == 1 }
+  }
+
+  // Each hanging bunch was picked and hasn't spoiled. It has aged by at least one for each bunch
+  // that was picked after it, which is why it's gone before its tag is used again.
+  claim every cable in @cables {
+    every bunch in cable.bunches { 0 <= @picked - 1 - bunch.serial <= bunch.age < 36 }
+  }
+
+  // Each cable is as long as the layout says.
+  claim every line in Line.all { @cables[Int(line)].capacity == line.capacity }
+
+spec fn times_hung(cables: [Cable; 6], serial: Int) -> Int {
+  cables.sum(cable => cable.bunches.count(bunch => bunch.serial == serial))
+}
+
 pub Yard is store.Row
 
 pub fn Yard.new() -> Yard {
@@ -264,15 +283,40 @@ fn Yard.ripen(edit self, line: Line) -> List<Bunch> {
   edit cable = @cables[Int(line)]
   spoiled = cable.pass_hour()
   @spoiled += spoiled.size
+  prove every serial: Int {
+    times_hung(@cables, serial) <= times_hung(old @cables, serial)
+  }
+
+  prove every other in @cables {
+    every bunch in other.bunches { times_hung(old @cables, bunch.serial) == 1 }
+  }
+
+  prove every other in @cables {
+    every bunch in other.bunches { times_hung(@cables, bunch.serial) >= 1 }
+  }
+
   spoiled
 }
 
 // If the line is full, the pickers leave the bunch on the plant.
 fn Yard.hang(edit self, pick: Pick) -> Bunch? {
+  // The bunches have aged since the last one was picked.
+  proved require every line: Line {
+    every bunch in @bunches(line) { @picked - bunch.serial <= bunch.age }
+  }
+
   edit cable = @cables[Int(pick.field.line)]
   if cable.room() == 0 { return none }
   bunch = Bunch { serial: @picked, size: pick.size, age: pick.age }
   cable.add_left([bunch])
   @picked += 1
   bunch
+}
+
+// So the tag that a player types always means one bunch.
+pub proof fn tags_are_unique(yard: Yard, line: Line, at: Size, other_line: Line, other_at: Size) {
+  require at < yard.bunches(line).size and other_at < yard.bunches(other_line).size
+  require yard.bunches(line)[at].tag() == yard.bunches(other_line)[other_at].tag()
+
+  claim line == other_line and at == other_at
 }
