@@ -1,11 +1,12 @@
 // The plantation's cableway, and its rules. Nothing here waits or reads the clock.
 import server/store
 import ./arrivals { Arrivals, Pick }
-import ./bunch { Bunch, Kind, Tag }
+import ./bunch { Bunch, Tag }
 import ./cable { Cable, lasting }
 import ./layout { Field, Line, Route }
 import ./moves { Event, Move, Packing, Refusal }
-import ./shed { is_hour_at_shed, is_packed, Shed, Truck }
+import ./rulebook
+import ./shed { Shed, Truck }
 
 // The winch is what makes the puzzle: the whole crew shares its hauls.
 pub const hauls_per_hour = 2
@@ -63,38 +64,7 @@ pub fn Yard.hanging(self) -> Int { @cables.sum(cable => cable.bunches.size) }
 
 pub fn Yard.play(edit self, move: Move) -> Event fails Refusal {
   claim if fails { identical(self, old self) }
-
-  // **Order.** No move reorders the bunches on a cable.
-  claim if succeeds {
-    match move {
-      :set_field(_) | :set_route(_) => @cables == old @cables
-      :couple(_, _) => every line: Line {
-        is_in_same_order((old self).bunches(line), @bunches(line))
-      }
-      :feed => is_shifted(old self, self, @field.line, :main)
-      :push | :pull => match @route.spur {
-        some(spur) => is_shifted(old self, self, :main, spur)
-        none => is_delivered(old self, self)
-      }
-    }
-  }
-
-  // **Spurs.** Bunches go in and come out at the same end, so the last one in is the first one out.
-  claim if succeeds and move is :push and @route.spur is some(spur) {
-    result is :hauled(train, _, _)
-      and train.size > 0
-      and @bunches(spur) == train + (old self).bunches(spur)
-  }
-
-  claim if succeeds and move is :pull {
-    @route.spur is some(spur)
-      and result is :hauled(train, _, _)
-      and train.size > 0
-      and (old self).bunches(spur) == train + @bunches(spur)
-  }
-
-  // Only a push to the shed packs anything.
-  claim (move is :push and @route is :shed) or identical(@shed, old @shed)
+  claim if succeeds { rulebook.is_move(old self, move, result, self) }
 
   match move {
     :set_field(field) => {
@@ -110,34 +80,6 @@ pub fn Yard.play(edit self, move: Move) -> Event fails Refusal {
     :push => if @route.spur is some(spur) { @haul_right(:main, spur) } else { @deliver() }
     :pull => @haul_left(@route.spur else fail Refusal.shed_is_one_way, :main)
   }
-}
-
-// Read along the two cables, the same bunches are in the same order as before, and every other
-// cable is left alone.
-spec fn is_shifted(before: Yard, after: Yard, left: Line, right: Line) -> Bool {
-  after.bunches(left) + after.bunches(right) == before.bunches(left) + before.bunches(right)
-    and every line: Line {
-      line == left or line == right or after.bunches(line) == before.bunches(line)
-    }
-}
-
-// Bunches have left from the head of the main line and nowhere else, and each of them has closed
-// one open request for its own size and ripeness.
-spec fn is_delivered(before: Yard, after: Yard) -> Bool {
-  was = before.bunches(:main)
-  kept = after.bunches(:main)
-  kept.size <= was.size
-    and kept == was[..kept.size]
-    and every line: Line { line is :main or after.bunches(line) == before.bunches(line) }
-    and every kind: Kind {
-      before.shed.demand(kind) - after.shed.demand(kind)
-        == was[kept.size..].count(bunch => bunch.kind() == kind)
-    }
-    and is_packed(before.shed, was[kept.size..], after.shed)
-}
-
-spec fn is_in_same_order(before: [Bunch], after: [Bunch]) -> Bool {
-  after.size == before.size and every at, bunch in before { after[at].serial == bunch.serial }
 }
 
 fn Yard.couple(edit self, one: Tag, other: Tag) -> Event fails Refusal {
@@ -223,17 +165,7 @@ pub type Happening =
   | truck_came(Truck)
 
 pub fn Yard.pass_hour(edit self, arrived: Arrivals) -> List<Happening> {
-  // **Order and ripening.** An hour ages each cable's bunches, takes the spoiled ones off and
-  // leaves the rest in order. The only bunch that it adds is the one that was picked, if there's
-  // room.
-  claim every line: Line {
-    @bunches(line) == newly_hung(old self, arrived.pick, line) + lasting((old self).bunches(line))
-  }
-
-  claim @shed.packed == old @shed.packed and @shed.filled == old @shed.filled
-
-  // **The shed.** An open order keeps its wants until its truck's time is up.
-  claim is_hour_at_shed(old @shed, arrived.order, @shed)
+  claim rulebook.is_hour(old self, arrived, self)
 
   @hour += 1
   @hauls = min(@hauls + hauls_per_hour, max_hauls)
@@ -249,17 +181,6 @@ pub fn Yard.pass_hour(edit self, arrived: Arrivals) -> List<Happening> {
   }
 
   happened
-}
-
-// What the pickers add to the back of this line in the coming hour.
-spec fn newly_hung(before: Yard, pick: Pick?, line: Line) -> [Bunch] {
-  brought = pick else return []
-  if brought.field.line != line
-      or lasting(before.bunches(line)).size >= before.cable(line).capacity {
-    return []
-  }
-
-  [Bunch { serial: before.picked, size: brought.size, age: brought.age }]
 }
 
 fn Yard.ripen_all(edit self) -> List<Happening> {

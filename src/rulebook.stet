@@ -1,0 +1,96 @@
+// What a move and an hour may do to the yard. None of this runs. The code is proved to obey it, so
+// it mustn't call the code that plays moves or passes hours.
+import ./arrivals { Arrivals, Pick }
+import ./bunch { Bunch, Kind }
+import ./cable { lasting }
+import ./layout { Line }
+import ./moves { Event, Move }
+import ./shed { is_hour_at_shed, is_packed }
+import ./yard { Yard }
+
+// ## Moves
+
+// The move took the yard from `before` to `after`, and was reported as `event`.
+pub spec fn is_move(before: Yard, move: Move, event: Event, after: Yard) -> Bool {
+  keeps_order(before, move, after)
+    and is_last_in_first_out(before, move, event, after)
+    and ((move is :push and before.route is :shed) or identical(after.shed, before.shed))
+}
+
+// **Order.** No move reorders the bunches on a cable.
+spec fn keeps_order(before: Yard, move: Move, after: Yard) -> Bool {
+  match move {
+    :set_field(_) | :set_route(_) => after.cables == before.cables
+    :couple(_, _) => every line: Line {
+      is_in_same_order(before.bunches(line), after.bunches(line))
+    }
+    :feed => is_shifted(before, after, before.field.line, :main)
+    :push | :pull => match before.route.spur {
+      some(spur) => is_shifted(before, after, :main, spur)
+      none => is_delivered(before, after)
+    }
+  }
+}
+
+// **Spurs.** Bunches go in and come out at the same end, so the last one in is the first one out.
+spec fn is_last_in_first_out(before: Yard, move: Move, event: Event, after: Yard) -> Bool {
+  spur = before.route.spur else return move is not :pull
+  match move {
+    :push => event is :hauled(train, _, _)
+      and train.size > 0
+      and after.bunches(spur) == train + before.bunches(spur)
+    :pull => event is :hauled(train, _, _)
+      and train.size > 0
+      and before.bunches(spur) == train + after.bunches(spur)
+    :set_field(_) | :set_route(_) | :couple(_, _) | :feed => true
+  }
+}
+
+// Read along the two cables, the same bunches are in the same order as before, and every other
+// cable is left alone.
+spec fn is_shifted(before: Yard, after: Yard, left: Line, right: Line) -> Bool {
+  after.bunches(left) + after.bunches(right) == before.bunches(left) + before.bunches(right)
+    and every line: Line {
+      line == left or line == right or after.bunches(line) == before.bunches(line)
+    }
+}
+
+// Bunches have left from the head of the main line and nowhere else, and each of them has closed
+// one open request for its own size and ripeness.
+spec fn is_delivered(before: Yard, after: Yard) -> Bool {
+  was = before.bunches(:main)
+  kept = after.bunches(:main)
+  kept.size <= was.size
+    and kept == was[..kept.size]
+    and every line: Line { line is :main or after.bunches(line) == before.bunches(line) }
+    and every kind: Kind {
+      before.shed.demand(kind) - after.shed.demand(kind)
+        == was[kept.size..].count(bunch => bunch.kind() == kind)
+    }
+    and is_packed(before.shed, was[kept.size..], after.shed)
+}
+
+spec fn is_in_same_order(before: [Bunch], after: [Bunch]) -> Bool {
+  after.size == before.size and every at, bunch in before { after[at].serial == bunch.serial }
+}
+
+// ## Hours
+
+// An hour ages each cable's bunches, takes the spoiled ones off and leaves the rest in order. The
+// only bunch that it adds is the one that was picked, if there's room.
+pub spec fn is_hour(before: Yard, arrived: Arrivals, after: Yard) -> Bool {
+  is_hour_at_shed(before.shed, arrived.order, after.shed) and every line: Line {
+    after.bunches(line) == newly_hung(before, arrived.pick, line) + lasting(before.bunches(line))
+  }
+}
+
+// What the pickers add to the back of this line in the coming hour.
+spec fn newly_hung(before: Yard, pick: Pick?, line: Line) -> [Bunch] {
+  brought = pick else return []
+  if brought.field.line != line
+      or lasting(before.bunches(line)).size >= before.cable(line).capacity {
+    return []
+  }
+
+  [Bunch { serial: before.picked, size: brought.size, age: brought.age }]
+}
