@@ -44,8 +44,31 @@ pub fn Cable.take_right(edit self, count: Size) -> List<Bunch> {
 
 // ## Trains
 
+pub spec fn is_linked(bunches: [Bunch], at: Int) -> Bool {
+  0 <= at and at + 1 < bunches.size and bunches[at].coupled_to == bunches[at + 1].serial
+}
+
+// How many bunches are in the train at the left end.
+pub spec fn left_train(bunches: [Bunch]) -> Int {
+  claim min(1, bunches.size) <= result <= bunches.size and not is_linked(bunches, result - 1)
+  claim every at in 0..result - 1 { is_linked(bunches, at) }
+
+  if is_linked(bunches, 0) { 1 + left_train(bunches[1..]) } else { min(1, bunches.size) }
+}
+
+pub spec fn right_train(bunches: [Bunch]) -> Int {
+  claim min(1, bunches.size) <= result <= bunches.size
+  claim not is_linked(bunches, bunches.size - result - 1)
+  claim every at in bunches.size - result..bunches.size - 1 { is_linked(bunches, at) }
+
+  last = bunches.size - 1
+  if is_linked(bunches, last - 1) { 1 + right_train(bunches[..last]) } else { min(1, bunches.size) }
+}
+
 // Whether the bunch at this position is coupled to the one on its right.
 pub fn Cable.is_coupled(self, at: Int) -> Bool {
+  claim result == is_linked(@bunches, at)
+
   0 <= at < @bunches.size - 1 and @bunches[at].coupled_to == @bunches[at + 1].serial
 }
 
@@ -75,6 +98,7 @@ pub fn Cable.left_train_size(self) -> Size {
   require not @bunches.is_empty()
   claim 1 <= result <= @bunches.size and not @is_coupled(result - 1)
   claim every at in 0..result - 1 { @is_coupled(at) }
+  claim result == left_train(@bunches)
 
   var size = 1
   while @is_coupled(size - 1) { size += 1 }
@@ -85,6 +109,7 @@ pub fn Cable.right_train_size(self) -> Size {
   require not @bunches.is_empty()
   claim 1 <= result <= @bunches.size and not @is_coupled(@bunches.size - result - 1)
   claim every at in @bunches.size - result..@bunches.size - 1 { @is_coupled(at) }
+  claim result == right_train(@bunches)
 
   var first = @bunches.size - 1
   while @is_coupled(first - 1) { first -= 1 }

@@ -2,13 +2,42 @@
 // it mustn't call the code that plays moves or passes hours.
 import ./arrivals { Arrivals, Pick }
 import ./bunch { Bunch, Kind }
-import ./cable { lasting }
+import ./cable { lasting, left_train, right_train }
 import ./layout { Line }
 import ./moves { Event, Move }
 import ./shed { is_hour_at_shed, is_packed }
 import ./yard { Yard }
 
 // ## Moves
+
+// Whether the move can be played. Any other is refused.
+pub spec fn is_legal(yard: Yard, move: Move) -> Bool {
+  match move {
+    :set_field(_) | :set_route(_) => true
+    :couple(one, other) => any line: Line {
+      position(yard.bunches(line), one) is not none
+        and position(yard.bunches(line), other) is not none
+    }
+    :feed => can_haul(yard, right_train(yard.bunches(yard.field.line)), :main)
+    :push => match yard.route.spur {
+      some(spur) => can_haul(yard, right_train(yard.bunches(:main)), spur)
+      none => yard.hauls > 0 and yard.bunches(:main).last() is some(head) and is_wanted(yard, head)
+    }
+    :pull => yard.route.spur is some(spur) and can_haul(yard, left_train(yard.bunches(spur)), :main)
+  }
+}
+
+spec fn can_haul(yard: Yard, train_size: Int, to: Line) -> Bool {
+  yard.hauls > 0 and train_size > 0 and yard.bunches(to).size + train_size <= to.capacity
+}
+
+spec fn is_wanted(yard: Yard, bunch: Bunch) -> Bool {
+  yard.shed.trucks.any(truck => truck.wanted.has(bunch.kind()))
+}
+
+pub spec fn position(bunches: [Bunch], tag: Int) -> Int? {
+  bunches.find_where(bunch => bunch.serial % 99 + 1 == tag)
+}
 
 // The move took the yard from `before` to `after`, and was reported as `event`.
 pub spec fn is_move(before: Yard, move: Move, event: Event, after: Yard) -> Bool {

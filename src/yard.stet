@@ -63,6 +63,7 @@ pub fn Yard.hanging(self) -> Int { @cables.sum(cable => cable.bunches.size) }
 // ## Moves
 
 pub fn Yard.play(edit self, move: Move) -> Event fails Refusal {
+  claim succeeds == rulebook.is_legal(old self, move)
   claim if fails { identical(self, old self) }
   claim if succeeds { rulebook.is_move(old self, move, result, self) }
 
@@ -94,6 +95,13 @@ fn Yard.couple(edit self, one: Tag, other: Tag) -> Event fails Refusal {
 }
 
 fn Yard.find(self, tag: Tag) -> (Line, Size)? {
+  claim every line: Line {
+    rulebook.position(@bunches(line), tag)
+      == if result is some((found, at)) and found == line { some(Int(at)) } else { none }
+  } by {
+    tag_is_on_one_line(self, tag)
+  }
+
   for line in Line.all {
     if @bunches(line).find_where(bunch => bunch.tag() == tag) is some(at) { return (line, at) }
   }
@@ -240,4 +248,19 @@ pub proof fn tags_are_unique(yard: Yard, line: Line, at: Size, other_line: Line,
   require yard.bunches(line)[at].tag() == yard.bunches(other_line)[other_at].tag()
 
   claim line == other_line and at == other_at
+}
+
+proof fn tag_is_on_one_line(yard: Yard, tag: Tag) {
+  claim every line: Line {
+    every other: Line {
+      line == other
+        or rulebook.position(yard.bunches(line), tag) is none
+        or rulebook.position(yard.bunches(other), tag) is none
+    }
+  } by {
+    if rulebook.position(yard.bunches(line), tag) is some(at)
+        and rulebook.position(yard.bunches(other), tag) is some(other_at) {
+      tags_are_unique(yard, line, at, other, other_at)
+    }
+  }
 }
