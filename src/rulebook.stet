@@ -2,7 +2,7 @@
 // it mustn't call the code that plays moves or passes hours.
 import ./arrivals { Arrivals, Pick }
 import ./bunch { Bunch, Kind }
-import ./cable { lasting, left_train, right_train }
+import ./cable { is_linked, lasting, left_train, right_train }
 import ./layout { Line }
 import ./moves { Event, Move }
 import ./shed { is_hour_at_shed, is_packed }
@@ -21,7 +21,7 @@ pub spec fn is_legal(yard: Yard, move: Move) -> Bool {
     :feed => can_haul(yard, right_train(yard.bunches(yard.field.line)), :main)
     :push => match yard.route.spur {
       some(spur) => can_haul(yard, right_train(yard.bunches(:main)), spur)
-      none => yard.hauls > 0 and yard.bunches(:main).last() is some(head) and is_wanted(yard, head)
+      none => can_deliver(yard)
     }
     :pull => yard.route.spur is some(spur) and can_haul(yard, left_train(yard.bunches(spur)), :main)
   }
@@ -29,6 +29,10 @@ pub spec fn is_legal(yard: Yard, move: Move) -> Bool {
 
 spec fn can_haul(yard: Yard, train_size: Int, to: Line) -> Bool {
   yard.hauls > 0 and train_size > 0 and yard.bunches(to).size + train_size <= to.capacity
+}
+
+pub spec fn can_deliver(yard: Yard) -> Bool {
+  yard.hauls > 0 and yard.bunches(:main).last() is some(head) and is_wanted(yard, head)
 }
 
 spec fn is_wanted(yard: Yard, bunch: Bunch) -> Bool {
@@ -44,6 +48,11 @@ pub spec fn is_move(before: Yard, move: Move, event: Event, after: Yard) -> Bool
   keeps_order(before, move, after)
     and is_last_in_first_out(before, move, event, after)
     and ((move is :push and before.route is :shed) or identical(after.shed, before.shed))
+    and does_as_reported(before, move, event, after)
+    and after.field == (if move is :set_field(field) { field } else { before.field })
+    and after.route == (if move is :set_route(route) { route } else { before.route })
+    and after.hauls == before.hauls - (if move is :feed | :push | :pull { 1 } else { 0 })
+    and (after.hour, after.picked, after.spoiled) == (before.hour, before.picked, before.spoiled)
 }
 
 // **Order.** No move reorders the bunches on a cable.
@@ -86,7 +95,7 @@ spec fn is_shifted(before: Yard, after: Yard, left: Line, right: Line) -> Bool {
 
 // Bunches have left from the head of the main line and nowhere else, and each of them has closed
 // one open request for its own size and ripeness.
-spec fn is_delivered(before: Yard, after: Yard) -> Bool {
+pub spec fn is_delivered(before: Yard, after: Yard) -> Bool {
   was = before.bunches(:main)
   kept = after.bunches(:main)
   kept.size <= was.size
@@ -99,8 +108,71 @@ spec fn is_delivered(before: Yard, after: Yard) -> Bool {
     and is_packed(before.shed, was[kept.size..], after.shed)
 }
 
+// The same bunches are in the same places, and only their couplings may differ.
 spec fn is_in_same_order(before: [Bunch], after: [Bunch]) -> Bool {
-  after.size == before.size and every at, bunch in before { after[at].serial == bunch.serial }
+  after.size == before.size and every at, was in before {
+    after[at] == Bunch { ..was, coupled_to: after[at].coupled_to }
+  }
+}
+
+// **Trains.** A haul takes one whole train, and the event names the bunches that were moved.
+spec fn does_as_reported(before: Yard, move: Move, event: Event, after: Yard) -> Bool {
+  match move {
+    :set_field(field) => event == :field_set(field)
+    :set_route(route) => event == :route_set(route)
+    :couple(one, other) => every line: Line {
+      is_recoupled(before.bunches(line), one, other, event, after.bunches(line))
+    }
+    :feed => is_hauled_right(before, before.field.line, :main, event, after)
+    :push => match before.route.spur {
+      some(spur) => is_hauled_right(before, :main, spur, event, after)
+      none => is_unloaded(before, event, after)
+    }
+    :pull => before.route.spur is some(spur)
+      and event is :hauled(train, from, :main)
+      and from == spur
+      and train.size == left_train(before.bunches(spur))
+  }
+}
+
+// If both tags are on this cable, they're now the ends of a train, and other couplings are as they
+// were.
+spec fn is_recoupled(before: [Bunch], one: Int, other: Int, event: Event, after: [Bunch]) -> Bool {
+  one_at = position(before, one) else return after == before
+  other_at = position(before, other) else return after == before
+  first = min(one_at, other_at)
+  last = max(one_at, other_at)
+  after.size == before.size
+    and event is :coupled(train)
+    and train == after[first..last + 1]
+    and every at in 0..before.size {
+      if first - 1 <= at <= last {
+        is_linked(after, at) == (first <= at < last)
+      } else {
+        after[at] == before[at]
+      }
+    }
+}
+
+spec fn is_hauled_right(before: Yard, left: Line, right: Line, event: Event, after: Yard) -> Bool {
+  event is :hauled(train, from, to)
+    and (from, to) == (left, right)
+    and train.size == right_train(before.bunches(left))
+    and after.bunches(right) == train + before.bunches(right)
+}
+
+// The first train is unloaded from its head, to its end or to a bunch that no order wants.
+pub spec fn is_unloaded(before: Yard, event: Event, after: Yard) -> Bool {
+  :delivered(packed, turned_away) = event else return false
+  was = before.bunches(:main)
+  kept = after.bunches(:main)
+  packed.size == was.size - kept.size
+    and every at, packing in packed { packing.bunch == was[was.size - 1 - at] }
+    and match turned_away {
+      none => packed.size == right_train(was)
+      some(bunch) =>
+        packed.size < right_train(was) and kept.last() == bunch and not is_wanted(after, bunch)
+    }
 }
 
 // ## Hours
@@ -108,9 +180,15 @@ spec fn is_in_same_order(before: [Bunch], after: [Bunch]) -> Bool {
 // An hour ages each cable's bunches, takes the spoiled ones off and leaves the rest in order. The
 // only bunch that it adds is the one that was picked, if there's room.
 pub spec fn is_hour(before: Yard, arrived: Arrivals, after: Yard) -> Bool {
-  is_hour_at_shed(before.shed, arrived.order, after.shed) and every line: Line {
-    after.bunches(line) == newly_hung(before, arrived.pick, line) + lasting(before.bunches(line))
-  }
+  is_hour_at_shed(before.shed, arrived.order, after.shed)
+    and every line: Line {
+      after.bunches(line) == newly_hung(before, arrived.pick, line) + lasting(before.bunches(line))
+    }
+    and after.hour == before.hour + 1
+    and after.hauls == min(before.hauls + 2, 12)
+    and (after.field, after.route) == (before.field, before.route)
+    and after.picked
+      == before.picked + Line.all.sum(line => newly_hung(before, arrived.pick, line).size)
 }
 
 // What the pickers add to the back of this line in the coming hour.

@@ -134,10 +134,25 @@ fn Yard.haul_left(edit self, from: Line, to: Line) -> Event fails Refusal {
 // The train's bunches reach the shed one at a time. The first that fits no order stops at the door,
 // and so do those behind it.
 fn Yard.deliver(edit self) -> Event fails Refusal {
+  claim succeeds == rulebook.can_deliver(old self)
+  claim if fails { identical(self, old self) }
+  claim if succeeds {
+    rulebook.is_delivered(old self, self) and @hauls == old @hauls - 1
+  }
+
+  claim if succeeds { rulebook.is_unloaded(old self, result, self) }
+
   @check_can_haul(:main)
+  spec can_deliver = rulebook.can_deliver(self)
+  spec was = @bunches(:main)
   edit main = @cables[Int(Line.main)]
   var packed = List<Packing>(), turned_away: Bunch? = none
   for _ in 0..main.right_train_size() {
+    invariant packed.size + main.bunches.size == was.size
+    invariant if packed.is_empty() { identical(@shed, old @shed) } else { can_deliver }
+    invariant main.bunches == was[..main.bunches.size]
+    invariant every at, packing in packed { packing.bunch == was[was.size - 1 - at] }
+
     bunch = main.bunches[main.bunches.size - 1]
     truck = @shed.receive(bunch) else {
       if packed.is_empty() { fail Refusal.not_wanted(bunch) }
