@@ -1,6 +1,7 @@
 // A yard, with the seed that decides what will arrive there.
 import ./arrivals
 import ./moves { Event, Move, Refusal }
+import ./rulebook
 import ./yard { Happening, Yard }
 
 // A new game opens with fruit on the field lines and two trucks waiting.
@@ -15,6 +16,9 @@ pub fn Game.new(seed: Int) -> Game {
 }
 
 pub fn Game.pass_hour(edit self) -> List<Happening> {
+  claim rulebook.is_hour(old @yard, arrivals.draw(@seed, old @yard.hour), @yard)
+  claim @seed == old @seed
+
   @yard.pass_hour(arrivals.draw(@seed, @yard.hour))
 }
 
@@ -23,9 +27,14 @@ pub data Refused { index: Size, reason: Refusal }
 
 pub fn Game.play(edit self, line: [Move]) -> List<Event> fails Refused {
   claim if fails { identical(self, old self) }
+  claim if fails Refused { index, .. } { rulebook.is_stuck_at(old @yard, line, index) }
+  claim if succeeds { rulebook.is_line(old @yard, line, result, @yard) }
+  claim @seed == old @seed
 
   var yard = @yard, events = List<Event>()
   for index, move in line {
+    invariant rulebook.is_line(@yard, line[..index], events, yard)
+
     events.push(yard.play(move) catch reason { fail Refused { index, reason } })
   }
 

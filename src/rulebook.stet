@@ -12,6 +12,7 @@ import ./yard { Yard }
 
 // Whether the move can be played. Any other is refused.
 pub spec fn is_legal(yard: Yard, move: Move) -> Bool {
+  opaque
   match move {
     :set_field(_) | :set_route(_) => true
     :couple(one, other) => any line: Line {
@@ -45,6 +46,7 @@ pub spec fn position(bunches: [Bunch], tag: Int) -> Int? {
 
 // The move took the yard from `before` to `after`, and was reported as `event`.
 pub spec fn is_move(before: Yard, move: Move, event: Event, after: Yard) -> Bool {
+  opaque
   keeps_order(before, move, after)
     and is_last_in_first_out(before, move, event, after)
     and ((move is :push and before.route is :shed) or identical(after.shed, before.shed))
@@ -146,8 +148,10 @@ spec fn is_recoupled(before: [Bunch], one: Int, other: Int, event: Event, after:
     and event is :coupled(train)
     and train == after[first..last + 1]
     and every at in 0..before.size {
-      if first - 1 <= at <= last {
-        is_linked(after, at) == (first <= at < last)
+      if first <= at < last {
+        is_linked(after, at)
+      } else if at == first - 1 or at == last {
+        after[at].coupled_to is none
       } else {
         after[at] == before[at]
       }
@@ -173,6 +177,29 @@ pub spec fn is_unloaded(before: Yard, event: Event, after: Yard) -> Bool {
       some(bunch) =>
         packed.size < right_train(was) and kept.last() == bunch and not is_wanted(after, bunch)
     }
+}
+
+// ## Lines of moves
+
+// Each of these moves was legal in its turn, was played, and was reported by its event. Nothing
+// else happened between `before` and `after`.
+pub spec fn is_line(before: Yard, line: [Move], events: [Event], after: Yard) -> Bool {
+  if events.size != line.size { return false }
+  if line.is_empty() { return identical(after, before) }
+  last = line.size - 1
+  any between: Yard {
+    is_line(before, line[..last], events[..last], between)
+      and is_legal(between, line[last])
+      and is_move(between, line[last], events[last], after)
+  }
+}
+
+// The moves before `index` can be played, and then the one there is illegal.
+pub spec fn is_stuck_at(before: Yard, line: [Move], index: Int) -> Bool {
+  0 <= index < line.size and any reached: Yard {
+    not is_legal(reached, line[index])
+      and any events: List<Event> { is_line(before, line[..index], events, reached) }
+  }
 }
 
 // ## Hours
