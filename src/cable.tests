@@ -1,6 +1,6 @@
 fn cable_of(ages: [Size]) -> Cable {
   bunches = List.filled_by(ages.size, serial => Bunch { serial, size: :small, age: ages[serial] })
-  Cable { capacity: 5, bunches }
+  Cable { capacity: bunches.size, bunches }
 }
 
 fn ages_after_an_hour(ages: [Size]) -> List<Size> {

@@ -1,5 +1,5 @@
 // A yard, with the seed that decides what will arrive there.
-import ./arrivals
+import ./arrivals { Arrivals }
 import ./moves { Event, Move, Refusal }
 import ./rulebook
 import ./yard { Happening, Yard }
@@ -40,4 +40,14 @@ pub fn Game.play(edit self, line: [Move]) -> List<Event> fails Refused {
 
   @yard = yard
   events
+}
+
+// This game is the earlier one, as it was, or after one hour or one line of moves.
+pub spec fn Game.follows(self, earlier: Game) -> Bool {
+  is_after_hour = any arrived: Arrivals { rulebook.is_hour(earlier.yard, arrived, @yard) }
+  is_after_line = any line: List<Move> {
+    any events: List<Event> { rulebook.is_line(earlier.yard, line, events, @yard) }
+  }
+
+  @seed == earlier.seed and (identical(@yard, earlier.yard) or is_after_hour or is_after_line)
 }

@@ -223,3 +223,16 @@ test "the README's opening plays as it says" {
       .starts_with("No: can't push, as no open order wants 01Mt.")
   })
 }
+
+test "a saved game can be looked at after a restart on a full disk" {
+  with_server(() => {
+    join("ann")
+    _ = send("ann", "feed east")
+    before = send("ann", "look")
+    send_sigterm()
+    set_disk_fault(:full)
+    start([])
+    join("bo")
+    expect send("bo", "look") == before
+  })
+}

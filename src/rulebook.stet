@@ -184,6 +184,8 @@ pub spec fn is_unloaded(before: Yard, event: Event, after: Yard) -> Bool {
 // Each of these moves was legal in its turn, was played, and was reported by its event. Nothing
 // else happened between `before` and `after`.
 pub spec fn is_line(before: Yard, line: [Move], events: [Event], after: Yard) -> Bool {
+  claim if result { after.hour == before.hour }
+
   if events.size != line.size { return false }
   if line.is_empty() { return identical(after, before) }
   last = line.size - 1

@@ -2,9 +2,11 @@
 import server/rules
 import server/saved_state
 import server/store
+import ./arrivals
 import ./game { Game }
 import ./moves { Event, Move }
 import ./news { News }
+import ./rulebook
 import ./wording
 import ./yard { Yard }
 
@@ -18,7 +20,12 @@ pub const database = saved_state.Database<State>.new()
 pub State is saved_state.Stored {
   fn rules(before: State, after: State, edit tx: saved_state.Tx) {
     if before.saved_game is some(earlier) {
-      tx.guard_rule("the clock never goes back", after.game().yard.hour >= earlier.yard.hour)
+      is_forward = after.game().yard.hour >= earlier.yard.hour
+      kept_clock = tx.keeps_rule("the clock never goes back", is_forward)
+      proved require kept_clock
+
+      // Whatever is saved follows from the last save by the rulebook.
+      proved require tx.skips_proof or (after.saved_game is some(later) and later.follows(earlier))
     }
   }
 }
@@ -30,12 +37,17 @@ pub fn State.game(self) -> edit Game {
 
 // A saved game carries on with its own seed.
 pub fn begin_game(seed: Int) {
-  if database.state().saved_game is not none { return }
-  database.change(rules.no_caller(), (state, _) => state.saved_game = Game.new(seed))
+  database.change(rules.no_caller(), (state, _) => {
+    if state.saved_game is none { state.saved_game = Game.new(seed) }
+  })
 }
 
 pub fn pass_hour() {
   database.change(rules.no_caller(), (state, _) => {
+    claim old state.saved_game is some(was)
+      and state.saved_game is some(now)
+      and rulebook.is_hour(was.yard, arrivals.draw(was.seed, was.yard.hour), now.yard)
+
     happened = state.game().pass_hour()
     _ = state.news.post(wording.hour_news(state.game().yard, happened))
   })
@@ -46,7 +58,19 @@ pub data Played { events: List<Event>, yard: Yard, news_number: Int }
 
 // Returns once the moves are on disk.
 pub fn play(name: Str, line: [Move]) -> Played {
+  claim if succeeds {
+    any was: Yard { rulebook.is_line(was, line, result.events, result.yard) }
+  }
+
   database.change(rules.no_caller(), (state, _) => {
+    // The player's whole line is saved, and what they're shown is what was saved.
+    claim if succeeds {
+      old state.saved_game is some(was)
+        and state.saved_game is some(now)
+        and rulebook.is_line(was.yard, line, result.events, now.yard)
+        and identical(result.yard, now.yard)
+    }
+
     events = state.game().play(line)
     news_number = state.news.post(wording.crew_news(name, events))
     Played { events, yard: state.game().yard, news_number }
