@@ -23,6 +23,15 @@ pub data Order { wanted: List<Kind>, stay: Size } where wanted.size > 0 and stay
 pub data Arrivals { pick: Pick? = none, order: Order? = none }
 
 pub fn draw(seed: Int, hour: Size) -> Arrivals {
+  // The numbers are README.md's.
+  claim result.pick is some(pick) and pick.age <= 8
+  claim (result.order is not none) == (hour >= 8)
+  claim if result.order is some(order) {
+    2 <= order.wanted.size <= 4
+      and 20 <= order.stay <= 30
+      and every kind in order.wanted { kind.ripeness is not :spoiled }
+  }
+
   var rng = random.stream(seed, hour)
   Arrivals {
     pick: draw_pick(edit rng),

@@ -5,6 +5,7 @@ import net
 import rate_limit
 import tasks
 import server/listener
+import server/saved_state
 import ./forecast
 import ./game { Game, Refused }
 import ./moves { Move }
@@ -86,6 +87,10 @@ fn Player.take_news(edit self, through: Int) -> Text {
 }
 
 fn Player.respond(edit self, request: protocol.Request) -> Text {
+  // Nothing else that a player can ask for changes the game, not even a trial.
+  claim before saved_state.Database.change(_, _, _) { request is :play(_) }
+  claim before state.play(_, moves) { request is :play(line) and moves == line }
+
   match request {
     :look => view.look(current_game().yard)
     :forecast => show_forecast(current_game())
@@ -117,6 +122,13 @@ fn rehearse(take game: Game, line: [Move]) -> Text {
 }
 
 fn Player.play(edit self, line: [Move]) -> Text {
+  // The line is played once, as it was given, and the only map that's drawn is the saved one.
+  claim state.play.calls.size == 1
+  claim before state.play(_, moves) { moves == line }
+  claim before view.look(shown) {
+    any state.play(_, _) returned saved { identical(shown, saved.yard) }
+  }
+
   played = state.play(@name, line) catch e {
     return match e {
       Refused(refused) => wording.refused(line, refused)

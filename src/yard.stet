@@ -1,12 +1,12 @@
 // The plantation's cableway, and its rules. Nothing here waits or reads the clock.
 import server/store
 import ./arrivals { Arrivals, Pick }
-import ./bunch { Bunch, Tag }
+import ./bunch { Bunch, Kind, Tag }
 import ./cable { Cable, lasting }
 import ./layout { Field, Line, Route }
 import ./moves { Event, Move, Packing, Refusal }
 import ./rulebook
-import ./shed { Shed, Truck }
+import ./shed { is_packed, Shed, Truck }
 
 // The winch is what makes the puzzle: the whole crew shares its hauls.
 pub const hauls_per_hour = 2
@@ -56,7 +56,11 @@ pub fn Yard.new() -> Yard {
 
 pub fn Yard.cable(self, line: Line) -> read Cable { @cables[Int(line)] }
 
-pub fn Yard.bunches(self, line: Line) -> [Bunch] { @cable(line).bunches }
+pub fn Yard.bunches(self, line: Line) -> [Bunch] {
+  claim result == @cables[Int(line)].bunches  // The rulebook reads the cables through this.
+
+  @cable(line).bunches
+}
 
 pub fn Yard.hanging(self) -> Int { @cables.sum(cable => cable.bunches.size) }
 
@@ -152,6 +156,11 @@ fn Yard.deliver(edit self) -> Event fails Refusal {
     invariant if packed.is_empty() { identical(@shed, old @shed) } else { can_deliver }
     invariant main.bunches == was[..main.bunches.size]
     invariant every at, packing in packed { packing.bunch == was[was.size - 1 - at] }
+    invariant is_packed(old @shed, was[main.bunches.size..], @shed)
+    invariant every kind: Kind {
+      (old @shed).demand(kind) - @shed.demand(kind)
+        == was[main.bunches.size..].count(bunch => bunch.kind() == kind)
+    }
 
     bunch = main.bunches[main.bunches.size - 1]
     truck = @shed.receive(bunch) else {

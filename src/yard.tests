@@ -1,5 +1,4 @@
 import ./arrivals { Order }
-import ./bunch { Kind }
 
 fn Yard.pick(edit self, field: Field) {
   _ = @pass_hour(Arrivals { pick: Pick { field, size: :small, age: 0 } })
