@@ -1,0 +1,75 @@
+import ./arrivals { Arrivals, Order, Pick }
+import ./bunch { Kind }
+import ./game { Game }
+import ./protocol
+
+// Returns what a player is told of a line that they type.
+fn Game.answer(edit self, typed: Str) -> Text {
+  some(:play(line)) = protocol.parse(typed) else panic("that isn't a line of moves")
+  events(@play(line) catch why { return refused(line, why) })
+}
+
+test "any line of moves reads back as it's written" (first: Move, rest: List<Move>) {
+  line = [first] + rest
+  expect protocol.parse(line.map(move => command(move)).join("; ")) == :play(line)
+}
+
+fn opening_answer(typed: Str) -> Text {
+  var game = Game.new(1)
+  game.answer(typed)
+}
+
+test "a refusal names the move that's at fault, and says why" {
+  (typed, why) = each(
+    ("set b; couple 2 50", "couple 2 50, as no bunch has the tag 50"),
+    ("uncouple 11; feed", "uncouple 11, as no bunch has the tag 11"),
+    ("couple 2 1", "couple 2 1, as they hang on different cables"),
+    ("pull shed", "pull, as nothing comes back from the shed"),
+    ("couple 2 4; feed; push c", "push, as spur c has room for 2 and the train has 3"),
+    ("couple 2 8; feed; feed west", "feed, as main is full"),
+    ("feed;{"push; pull;".repeat(6)}", "pull, as the winch has no hauls left this hour"),
+  )
+  expect opening_answer(typed) == "No: can't {why}. Nothing moved."
+}
+
+test opening_answer {
+  "set west; set shed"          => "Set the field switch to west.\nSet the yard switch to the shed."
+  "feed; push b; pull"          => """
+    Hauled 02Lt from east to main.
+    Hauled 02Lt from main to spur b.
+    Hauled 02Lt from spur b to main.
+    """
+  "couple 2 4; feed; push shed" => """
+    Coupled 04Mt 03Mt 02Lt.
+    Hauled 04Mt 03Mt 02Lt from east to main.
+    Packed 02Lt on truck 1, which still wants St Sr Mt.
+    Packed 03Mt on truck 1, which still wants St Sr.
+    No order wants 04Mt, so it stays on main.
+    """
+}
+
+const small_pick = Pick { field: :west, size: :small, age: 0 }
+
+fn small_order(stay: Size) -> Order {
+  Order { wanted: [Kind { size: :small, ripeness: :green }], stay }
+}
+
+test "a filled order is announced" {
+  var game = Game { seed: 1, yard: Yard.new() }
+  _ = game.yard.pass_hour(Arrivals { pick: small_pick, order: small_order(stay: 5) })
+  expect game.answer("feed west; push shed")
+    .ends_with("Packed 01Sg on truck 1, which leaves full. ORDER FILLED!")
+}
+
+test "the hour's news tells what spoiled, what was picked, and which trucks left and came" {
+  var yard = Yard.new()
+  _ = yard.pass_hour(Arrivals { pick: small_pick, order: small_order(stay: 36) })
+  for _ in 0..35 { expect yard.pass_hour(Arrivals {}).is_empty() }
+
+  happened = yard.pass_hour(Arrivals { pick: small_pick, order: small_order(stay: 20) })
+  expect hour_news(yard, happened) == """
+    Hour 37. Hauls: 12. 01Sx spoiled on west. 02Sg was hung on west.
+    Truck 1 left without Sg. Order missed.
+    Truck 2 is here for 20h and wants Sg.
+    """
+}
