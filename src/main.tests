@@ -1,8 +1,13 @@
 // These tests run the real main on a simulated network, disk and clock.
 import tasks
 import server/scenarios {
-  checkpoint, power_loss, send_sigterm, set_disk_fault, start, wait, write_bytes, write_bytes_until,
+  checkpoint, close, kill, power_loss, send_sigterm, set_disk_fault, start, wait, write_bytes,
+  write_bytes_until,
 }
+import ./forecast
+import ./game { Game }
+import ./protocol
+import ./view
 
 with scenarios
 
@@ -233,6 +238,174 @@ test "a saved game can be looked at after a restart on a full disk" {
     set_disk_fault(:full)
     start([])
     join("bo")
+    expect send("bo", "look") == before
+  })
+}
+
+// Plays the line on a game in memory, and returns whether it was accepted.
+fn Game.accepts(edit self, typed: Str) -> Bool {
+  some(:play(line)) = protocol.parse(typed) else panic("that isn't a line of moves")
+  _ = @play(line) catch _ { return false }
+  true
+}
+
+fn expect_shows(player: Str, game: Game) {
+  expect send(player, "look") == view.look(game.yard)
+  expect send(player, "tally") == view.tally(game.yard)
+  expect send(player, "forecast") == view.forecast(game.yard, forecast.outlooks(game))
+}
+
+table Typed | text: Str {
+  feed      | "feed west"
+  park      | "feed east; push b"
+  fetch     | "pull b"
+  deliver   | "couple 3 2; feed east; push shed"
+  couple    | "couple 6 7; set c"
+  push      | "push"
+}
+
+type Step = play(Typed) | rehearse(Typed) | hour | crash | power_cut
+type Steps = List<Step> where it.size <= 12
+
+test "through hours, trials and crashes, the server shows what a game in memory does" (
+  steps: Steps,
+) {
+  with_server(() => {
+    var game = Game.new(1)
+    join("ann")
+    for step in steps {
+      match step {
+        :play(typed) => {
+          is_accepted = game.accepts(typed.text)
+          reply = send("ann", typed.text)
+          expect if is_accepted {
+            reply.ends_with(view.look(game.yard))
+          } else {
+            reply.starts_with("No:")
+          }
+        }
+        :rehearse(typed) => _ = send("ann", "try {typed.text}")
+        :hour => {
+          wait(hour)
+          _ = game.pass_hour()
+        }
+        :crash | :power_cut => {
+          if step is :crash { kill() } else { power_loss() }
+          start([])
+          close("ann")
+          join("ann")
+        }
+      }
+
+      expect_shows("ann", game)
+    }
+  })
+}
+
+test "the line with the most moves is saved to its last one" {
+  with_server(() => {
+    join("ann")
+    line = "feed;{"set b;".repeat(168)}push c;feed"
+    expect line.size == 1_024 and send("ann", line).starts_with("Hauled")
+
+    power_loss()
+    start([])
+    join("bo")
+    var game = Game.new(1)
+    expect game.accepts(line) and game.yard.hauls == 9
+    expect_shows("bo", game)
+  })
+}
+
+test "lines that race each other and the clock are played whole, in some order" {
+  lines = ["feed east; push b", "feed west; push c", "feed east; push a; pull a"]
+  players = ["ann", "bo", "cy"]
+  with_server(() => {
+    since = checkpoint()
+    for player in players { join(player) }
+    wait(hour - Duration.from_ms(checkpoint().at - since.at))
+    replies = simulate(only: [], () => tasks.map_index(3, at => send(players[at], lines[at])))
+    wait(1s)
+    seen = send("ann", "look")
+
+    // Turn 3 is the hour's.
+    expect orders_of([0, 1, 2, 3]).any(order => {
+      var game = Game.new(1)
+      for turn in order {
+        if turn == 3 {
+          _ = game.pass_hour()
+        } else if not (game.accepts(lines[turn])
+            and replies[turn].ends_with(view.look(game.yard))) {
+          return false
+        }
+      }
+
+      seen == view.look(game.yard)
+    })
+  })
+}
+
+fn orders_of(turns: [Int]) -> List<List<Int>> {
+  if turns.is_empty() { return [[]] }
+  turns.flat_map(
+    first => orders_of(turns.filter(turn => turn != first)).map(rest => [first] + rest)
+  )
+}
+
+test "a restart ignores --seed" {
+  with_server(() => {
+    start(["--listen", "127.0.0.1:8090", "--hour", "1m", "--seed", "2"])
+    wait(hour + 1s)
+    join("ann")
+    var game = Game.new(1)
+    _ = game.pass_hour()
+    expect_shows("ann", game)
+  })
+}
+
+test "a move whose sync fails isn't confirmed, and isn't called refused" {
+  with_server(() => {
+    join("ann")
+    set_disk_fault(:error)
+    expect send("ann", "feed").starts_with("Unsure:")
+  })
+}
+
+test "a stranger has five minutes to give a name, and a player may stay silent for good" {
+  with_server(() => {
+    join("ann")
+    _ = send("ann", "news off")
+    expect listen("stranger").contains("What's your name?")
+    wait(290s)
+    expect not write_bytes("stranger", "", 1s).is_closed()
+    wait(15s)
+    expect write_bytes("stranger", "", 1s).is_closed()
+    expect send("ann", "look").starts_with("Hour 15.")
+  })
+}
+
+test "a line that takes over 30 seconds closes the connection, and isn't played" {
+  with_server(() => {
+    join("ann")
+    before = send("ann", "look")
+    _ = write_bytes("ann", "feed east", 1s)
+    wait(25s)
+    expect not write_bytes("ann", "", 1s).is_closed()
+    wait(5s)
+    expect write_bytes("ann", "", 1s).is_closed()
+
+    join("bo")
+    expect send("bo", "look") == before
+  })
+}
+
+test "a line that's cut off by a dropped connection isn't played" {
+  with_server(() => {
+    for player in ["ann", "bo"] { join(player) }
+    before = send("bo", "look")
+    _ = write_bytes("ann", "feed east;", 1s)
+    close("ann")
+    wait(1s)
     expect send("bo", "look") == before
   })
 }
