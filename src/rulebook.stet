@@ -223,10 +223,44 @@ pub spec fn is_hour(before: Yard, arrived: Arrivals, after: Yard) -> Bool {
 // What the pickers add to the back of this line in the coming hour.
 spec fn newly_hung(before: Yard, pick: Pick?, line: Line) -> [Bunch] {
   brought = pick else return []
-  if brought.field.line != line
-      or lasting(before.bunches(line)).size >= before.cable(line).capacity {
-    return []
-  }
+  if brought.field.line != line or lasting(before.bunches(line)).size >= line.capacity { return [] }
 
   [Bunch { serial: before.picked, size: brought.size, age: brought.age }]
+}
+
+// ## What must never happen
+// These check the rules above, from the players' side.
+
+spec fn is_hanging(yard: Yard, serial: Int) -> Bool {
+  any line: Line {
+    any bunch in yard.bunches(line) { bunch.serial == serial }
+  }
+}
+
+spec fn has_fruit(yard: Yard, fruit: Bunch) -> Bool {
+  any line: Line {
+    any bunch in yard.bunches(line) {
+      (bunch.serial, bunch.size, bunch.age) == (fruit.serial, fruit.size, fruit.age)
+    }
+  }
+}
+
+// No move makes a bunch, brings one back, or changes its size or age.
+pub proof fn moves_make_no_fruit(before: Yard, move: Move, event: Event, after: Yard) {
+  require is_move(before, move, event, after)
+
+  claim every line: Line {
+    every bunch in after.bunches(line) { has_fruit(before, bunch) }
+  }
+}
+
+// No hour brings back a bunch that was packed or has spoiled.
+pub proof fn hours_bring_nothing_back(before: Yard, arrived: Arrivals, after: Yard) {
+  require is_hour(before, arrived, after)
+
+  claim every line: Line {
+    every bunch in after.bunches(line) {
+      bunch.serial == before.picked or is_hanging(before, bunch.serial)
+    }
+  }
 }
