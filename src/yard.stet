@@ -152,6 +152,7 @@ fn Yard.deliver(edit self) -> Event fails Refusal {
   edit main = @cables[Int(Line.main)]
   var packed = List<Packing>(), turned_away: Bunch? = none
   for _ in 0..main.right_train_size() {
+    // What has left the main line so far has been packed, and the first of it was wanted.
     invariant packed.size + main.bunches.size == was.size
     invariant if packed.is_empty() { identical(@shed, old @shed) } else { can_deliver }
     invariant main.bunches == was[..main.bunches.size]
@@ -282,6 +283,7 @@ proof fn tag_is_on_one_line(yard: Yard, tag: Tag) {
         or rulebook.position(yard.bunches(other), tag) is none
     }
   } by {
+    // Two lines that both had the tag would have two bunches with it.
     if rulebook.position(yard.bunches(line), tag) is some(at)
         and rulebook.position(yard.bunches(other), tag) is some(other_at) {
       tags_are_unique(yard, line, at, other, other_at)
