@@ -90,6 +90,7 @@ fn Player.respond(edit self, request: protocol.Request) -> Text {
   // Nothing else that a player can ask for changes the game, not even a trial.
   claim before saved_state.Database.change(_, _, _) { request is :play(_) }
   claim before state.play(_, moves) { request is :play(line) and moves == line }
+  claim state.play.calls.size == if request is :play(_) { 1 } else { 0 }
 
   match request {
     :look => view.look(current_game().yard)

@@ -237,6 +237,8 @@ fn Yard.ripen(edit self, line: Line) -> List<Bunch> {
   edit cable = @cables[Int(line)]
   spoiled = cable.pass_hour()
   @spoiled += spoiled.size
+
+  // No serial hangs more often than it did, and each that's left hung once.
   prove every serial: Int {
     times_hung(@cables, serial) <= times_hung(old @cables, serial)
   }
