@@ -10,14 +10,15 @@ SPEC.md is a short brief, so these were decided here.
 ## Rules that must always hold
 1. Bunches on one cable never change order, and no cable holds more than it has room for.
 2. The last bunch into a spur is the first one out.
-3. The shed accepts a bunch only if it fits an open order when it arrives, and each order is tallied once.
-4. Every bunch picked is hanging, packed or spoiled.
+3. The shed accepts a bunch only if it fits an open order when it arrives. An order's wants change only when a bunch is packed for it, and each order is tallied once.
+4. Every bunch picked is hanging, packed or spoiled, and only one of those. No two hanging bunches share a tag.
 5. A ripe bunch hastens those next to it and no others, and if nobody hauls, the forecast comes true.
 6. My line of moves happens whole or not at all, whatever the rest of the crew is doing, and once it's confirmed no crash undoes it.
+7. The saved game changes only by an hour or a line of legal moves, so the clock never goes back.
 
 ## Other rules that a player would notice
 - A name is 1 to 16 ASCII letters or digits, and two players may share one. A bad name, or five minutes without one, closes the connection. After that a player may stay silent for good.
-- Commands ignore case. A line over 1,024 bytes closes the connection, and so does one that takes over 30 seconds to arrive.
+- Commands ignore case. A line over 1,024 bytes closes the connection, and so does one that takes over 30 seconds to arrive. A line that never gets its end isn't played.
 - After a burst of 50 lines, a connection is slowed to ten a second.
 - A refusal begins with `No:` and costs nothing. A push to the shed is refused if its first bunch fits no order.
 - A reply that begins with `Unsure:` means that the disk failed partway, and the moves may have been saved.

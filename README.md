@@ -56,14 +56,29 @@ Bunches run from left to right, and `o` is room for one more. `02Lt` is bunch 2,
 
 ## What's proved
 
-These hold for every move and every hour of the yard (src/yard.stet, cable.stet, shed.stet and game.stet).
-- No move or hour reorders the bunches on a cable, and no cable holds more than its capacity.
-- Bunches enter and leave a spur at the same end, so the last one in is the first one out.
-- Each bunch that the shed takes closes one open request for its size and ripeness at that moment. The orders ever placed equal those open, filled and missed.
-- The number of bunches picked equals those hanging, packed and spoiled.
-- A cable's ripening adds one to each bunch's age, and one for each ripe neighbor, and an hour cuts down exactly those that reach 36.
-- A line of moves that's refused leaves the game as it was.
+src/rulebook.stet says what a move and an hour may do. **Every save after a game's first is proved to follow from the one before,** by one hour, by one line of legal moves, or by no change. That covers any code that saves, so these hold of the saved game.
+- **Order.** No move or hour reorders the bunches on a cable, and no cable holds more than its capacity.
+- **Spurs.** Bunches enter and leave a spur at the same end, so the last one in is the first one out.
+- **The shed.** Each bunch that it takes closes one open request for its size and ripeness at that moment, on the truck that wants it and leaves soonest. Nothing else changes an order's wants, until its truck's time is up.
+- **Every bunch.** The number picked equals those hanging, packed and spoiled. No bunch hangs twice, none comes back once it's gone, and no two hanging bunches share a tag.
+- **Ripening.** An hour adds one to each bunch's age, and one for each ripe neighbor, and cuts down exactly those that reach 36. Nothing else changes a bunch's age, and nothing changes its size.
+- **Hauls.** A haul costs one, and takes one whole train, or at the shed, as much of it as is wanted. An hour gives back two, up to twelve.
+- **The tally.** The orders ever placed equal those open, filled and missed. A filled order adds one to the streak, a missed one ends it, and the best streak rises to meet it.
+- **The clock** never goes back. That's also checked on every save.
 
-That the clock never goes back is checked on every save.
+These are proved too.
+- A move is accepted exactly when it's legal. A line is played to its end, or else it's refused at an illegal move and leaves the game as it was.
+- The moves that were read from a player's line are the ones that are played, once, and the map for the reply is drawn from the yard that was saved. No other command saves anything, not even `try`.
+- A bunch is picked at an age of 8 at most. A truck wants two to four bunches, none of them spoiled, and waits 20 to 30 hours.
 
-The rest is only tested. Random games against a separate model check that legal moves are accepted, that trains stay whole, the cost in hauls, which truck is served, when trucks leave, that no bunch is counted twice, and that forecasts come true. Other tests cover the commands, the map, the news, players who act at once, and that a confirmed move survives a crash.
+### Where the proofs stop
+- They start from the moves that a line was read as, and end before anything is put into words or drawn.
+- They take Stet's store at its word: that changes run one at a time, that one which fails saves nothing, and that what's saved is read back.
+- The rulebook and the code share the tables in src/layout.stet, so a wrong capacity, or a switch that led to the wrong line, would be in both. The model in the tests has its own.
+- They cover calls that return. A counter that overflowed would panic, and that change wouldn't be saved.
+- A game that's read from disk is checked then for its counts, its capacities, and bunches that hang twice or are too old.
+
+### What's only tested
+- Random games against a separate model, with lines of up to 300 moves, check the moves, the hours and the tally again, and that forecasts come true.
+- Other tests cover a new game's opening, reading commands, the map, the wording, the reason that a refusal gives, the truck that a reply names, the news, and the limits on a connection.
+- The whole server is run on a simulated disk and network, to check that hours pass, that players who act at once get whole turns, and that a confirmed line survives a crash.
