@@ -409,3 +409,18 @@ test "a line that's cut off by a dropped connection isn't played" {
     expect send("bo", "look") == before
   })
 }
+
+const goodbye = "The server is stopping. The game is saved.\n\n"
+
+test "a shutdown says goodbye to a player who is being slowed, and doesn't wait for their backlog" {
+  with_server(() => {
+    join("ann")
+    _ = write_bytes("ann", "set b\n".repeat(200), 1s)
+    since = checkpoint()
+    send_sigterm()
+    took = checkpoint().at - since.at
+
+    expect listen("ann").ends_with(goodbye)
+    expect since.exit_codes() == [0] and took < 1_000
+  })
+}
