@@ -424,3 +424,42 @@ test "a shutdown says goodbye to a player who is being slowed, and doesn't wait 
     expect since.exit_codes() == [0] and took < 1_000
   })
 }
+
+// Lines that cost no hauls. Any 20 in a row leave 20 different maps, so a map tells how many of
+// them were played.
+fn free_lines(count: Size) -> List<Text> {
+  List.filled_by(count, at => {
+    "set {["b", "c", "shed", "a"][at % 4]}; couple 2 8; uncouple {[2, 3, 4, 5, 8][at % 5]}"
+  })
+}
+
+fn map_after(lines: [Text]) -> Text {
+  var game = Game.new(1)
+  for line in lines { expect game.accepts(line) }
+  view.look(game.yard)
+}
+
+type Backlog = Int where 0 <= it <= 150
+type Milliseconds = Int where 0 <= it <= 3_000
+
+test "whenever a shutdown comes, a player hears of each line that was saved, and then goodbye" (
+  backlog: Backlog,
+  delay: Milliseconds,
+) {
+  lines = free_lines(backlog)
+  with_server(() => {
+    join("ann")
+    (heard, _) = tasks.all(
+      () => write_bytes_until("ann", lines.map(line => "{line}\n").join(""), 20s, _ => false),
+      () => {
+        wait(Duration.from_ms(delay + 100))
+        send_sigterm()
+      },
+    )
+    expect heard.body.ends_with(goodbye) and heard.is_closed()
+
+    start([])
+    join("bo")
+    expect send("bo", "look") == map_after(lines[..heard.body.count("Hauls: ")])
+  })
+}
