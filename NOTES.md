@@ -19,7 +19,7 @@ SPEC.md is a short brief, so these were decided here.
 ## Other rules that a player would notice
 - A name is 1 to 16 ASCII letters or digits, and two players may share one. A bad name, or five minutes without one, closes the connection. After that a player may stay silent for good.
 - Commands ignore case. A line over 1,024 bytes closes the connection, and so does one that takes over 30 seconds to arrive. A line that never gets its end isn't played.
-- After a burst of 50 lines, a connection is slowed to ten a second.
+- After a burst of 50 lines, a connection is slowed to ten a second. If the server stops meanwhile, the lines that are still waiting aren't played, and the player is told that it's stopping.
 - A refusal begins with `No:` and costs nothing. A push to the shed is refused if its first bunch fits no order.
 - A reply that begins with `Unsure:` means that the disk failed partway, and the moves may have been saved.
 - While the game can't be saved, moves are refused and no hour passes.

@@ -59,10 +59,14 @@ pub fn handle_connection(edit connection: listener.Connection) {
   }
 }
 
+// A backlog could outlast a shutdown, which would then reset the connection, so it's left unplayed.
 fn wait_for_turn(edit connection: listener.Connection, edit allowance: rate_limit.Bucket) {
   while allowance.try_take(pace, Clock.monotonic()) is :wait(delay) {
     connection.flush()
-    if tasks.sleep(delay) is not :woke { fail listener.EndReason.aborted }
+    connection.mark_idle()
+    if listener.is_draining() or tasks.sleep(delay) is not :woke {
+      fail listener.EndReason.draining
+    }
   }
 }
 
