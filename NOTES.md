@@ -6,6 +6,7 @@ SPEC.md is a short brief, so these were decided here.
 - **Who is in the crew?** Everyone who can reach the port. There's one plantation and one tally, and a name is only a label, with no password.
 - **What happens to a bunch that the shed refuses?** It stays on the cable, and blocks those behind it until it's parked, wanted or spoiled.
 - **Does a spoiled bunch stay on the cable?** No. It's cut down at once, since SPEC.md counts it apart from those that hang.
+- **Should lines that are sent together be answered one by one?** Taken as no. Their replies may wait until the last is saved, so a crash can leave several saved and unanswered. Answering each at once would drop the later lines of a client that hangs up without reading.
 
 ## Rules that must always hold
 1. Bunches on one cable never change order, and no cable holds more than it has room for.

@@ -463,3 +463,21 @@ test "whenever a shutdown comes, a player hears of each line that was saved, and
     expect send("bo", "look") == map_after(lines[..heard.body.count("Hauls: ")])
   })
 }
+
+test "a crash keeps the first of the lines that were sent together, and all that were answered" {
+  lines = free_lines(15)
+  with_server(() => {
+    join("ann")
+    set_disk_fault(:slow(300ms))
+    typed = lines.map(line => "{line}\n").join("")
+    answered = write_bytes_until("ann", typed, each(2s, 10s), _ => false).body.count("Hauls: ")
+    kill()
+
+    set_disk_fault(:ok)
+    start([])
+    join("bo")
+    after = send("bo", "look")
+    maps = List.filled_by(lines.size + 1, played => map_after(lines[..played]))
+    expect maps.find(after) is some(saved) and saved > 0 and saved >= answered
+  })
+}

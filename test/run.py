@@ -64,6 +64,15 @@ with server("--hour", "1h", "--seed", "1"):
 with server("--hour", "1h"):
     assert Player("ann").ask("look") == yard
 
+# Lines that arrive together are all played, even if their sender doesn't wait for the replies.
+with server("--hour", "1h"):
+    ann, hasty = Player("ann"), Player("hasty")
+    hasty.send("set b\nset c\nset a\nset b\nset shed")
+    hasty.lines.close()
+    hasty.socket.close()
+    heard = [ann.lines.readline() for _ in range(5)]
+    assert heard[-1] == "* hasty: Set the yard switch to the shed.\n"
+
 # The game runs on for hundreds of hours, beside a player who never reads.
 with server("--hour", "1ms") as process:
     deaf, ann = Player("deaf"), Player("ann")
