@@ -1,3 +1,4 @@
+import ./arrivals { Arrivals, Order }
 import ./forecast { outlooks }
 import ./game { Game }
 
@@ -40,4 +41,14 @@ test "the tally accounts for every order and bunch" {
     Filled in a row: 0. The crew's best: 0.
     Bunches: 10 picked = 9 hanging + 1 packed + 0 spoiled.
     """
+}
+
+test "the millionth truck's row still starts under hour 0" {
+  var yard = Yard.new()
+  order = Order { wanted: [Kind { size: :small, ripeness: :green }], stay: 1 }
+  for _ in 0..999_999 { _ = yard.pass_hour(Arrivals { order }) }
+  _ = yard.pass_hour(Arrivals { order: Order { ..order, stay: 5 } })
+
+  rows = forecast(yard, []).lines()
+  expect rows[2].contains("truck 1000000 ") and rows[2].find('#') == rows[1].find('0')
 }
