@@ -252,7 +252,7 @@ fn Game.accepts(edit self, typed: Str) -> Bool {
 fn expect_shows(player: Str, game: Game) {
   expect send(player, "look") == view.look(game.yard)
   expect send(player, "tally") == view.tally(game.yard)
-  expect send(player, "forecast") == view.forecast(game.yard, forecast.outlooks(game))
+  expect send(player, "forecast") == view.forecast(game.yard.shed.trucks, forecast.outlooks(game))
 }
 
 table Typed | text: Str {

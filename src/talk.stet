@@ -113,7 +113,9 @@ fn Player.respond(edit self, request: protocol.Request) -> Text {
 
 fn current_game() -> Game { database.state().game() }
 
-fn show_forecast(game: Game) -> Text { view.forecast(game.yard, forecast.outlooks(game)) }
+fn show_forecast(game: Game) -> Text {
+  view.forecast(game.yard.shed.trucks, forecast.outlooks(game))
+}
 
 // Plays the moves on a copy of the game, which is then dropped.
 fn rehearse(take game: Game, line: [Move]) -> Text {

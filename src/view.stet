@@ -3,6 +3,7 @@
 import ./bunch { Bunch, Kind }
 import ./forecast { Outlook }
 import ./layout { Field, Line, Route }
+import ./shed { Truck }
 import ./yard { max_hauls, Yard }
 
 // Bunches run from left to right. The track that the switches have set is joined up, and doubles
@@ -63,7 +64,7 @@ pub fn kinds(wanted: [Kind]) -> Text { wanted.map(kind => code(kind)).join(" ") 
 fn code(kind: Kind) -> Text { "{kind.size.letter}{kind.ripeness.letter}" }
 
 // Each column is an hour, so a truck's row shows which ripenesses it will still be there for.
-pub fn forecast(yard: Yard, outlooks: [Outlook]) -> Text {
+pub fn forecast(trucks: [Truck], outlooks: [Outlook]) -> Text {
   var rows: List<Text> = [
     "If nobody hauls (g green, t turning, r ripe, x spoiled):",
     "  hours ahead  0    5    10   15   20   25   30   35",
@@ -73,7 +74,7 @@ pub fn forecast(yard: Yard, outlooks: [Outlook]) -> Text {
     rows.push("  {outlook.line.title.pad_end(6)} {label(outlook.bunch)}  {strip}")
   }
 
-  for truck in yard.shed.trucks {
+  for truck in trucks {
     title = "truck {truck.number}"
     rows.push("  {title.pad_end(12)} {"#".repeat(truck.hours_left)} {kinds(truck.wanted)}")
   }

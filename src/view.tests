@@ -1,4 +1,3 @@
-import ./arrivals { Arrivals, Order }
 import ./forecast { outlooks }
 import ./game { Game }
 
@@ -27,7 +26,7 @@ test "the map shows trains, free hooks, the switches and the orders" {
 
 test "the forecast lines up bunches and trucks under the hours" {
   game = game_in_play()
-  rows = forecast(game.yard, outlooks(game)).lines()
+  rows = forecast(game.yard.shed.trucks, outlooks(game)).lines()
   expect rows[1] == "  hours ahead  0    5    10   15   20   25   30   35"
   expect rows.has("  main   01Mt  ttttttttttrrrrrrrrrrrrx")
   expect rows.has("  truck 1      ######################## St Sr Mt Lt")
@@ -44,11 +43,31 @@ test "the tally accounts for every order and bunch" {
 }
 
 test "the millionth truck's row still starts under hour 0" {
-  var yard = Yard.new()
-  order = Order { wanted: [Kind { size: :small, ripeness: :green }], stay: 1 }
-  for _ in 0..999_999 { _ = yard.pass_hour(Arrivals { order }) }
-  _ = yard.pass_hour(Arrivals { order: Order { ..order, stay: 5 } })
-
-  rows = forecast(yard, []).lines()
+  rows = forecast([Truck { number: 1_000_000, hours_left: 5, wanted: [] }], []).lines()
   expect rows[2].contains("truck 1000000 ") and rows[2].find('#') == rows[1].find('0')
+}
+
+type Stay = Int where 1 <= it <= 30
+
+test "whatever the trucks' numbers, each column of the forecast is one hour in every row" (
+  seed: Int,
+  docked: [(Size, Stay); 3],
+) {
+  wanted = List.filled(4, Kind { size: :large, ripeness: :ripe })
+  trucks = docked.map(((number, hours_left)) => Truck { number, hours_left, wanted })
+  bunches = outlooks(Game.new(seed))
+  rows = forecast(trucks, bunches).lines()
+  now = rows[1].find('0') else panic("the hours start at 0")
+
+  for at, bunch in bunches {
+    expect rows[2 + at][now..] == bunch.hours.map(ripeness => ripeness.letter).join("")
+  }
+
+  for at, truck in trucks {
+    row = rows[2 + bunches.size + at]
+    expect row[..now].trim() == "truck {truck.number}"
+    expect row[now..] == "{"#".repeat(truck.hours_left)} Lr Lr Lr Lr"
+  }
+
+  expect rows.all(row => row.size <= 80)
 }
