@@ -65,21 +65,21 @@ fn code(kind: Kind) -> Text { "{kind.size.letter}{kind.ripeness.letter}" }
 
 // Each column is an hour, so a truck's row shows which ripenesses it will still be there for.
 pub fn forecast(trucks: [Truck], outlooks: [Outlook]) -> Text {
-  var rows: List<Text> = [
-    "If nobody hauls (g green, t turning, r ripe, x spoiled):",
-    "  hours ahead  0    5    10   15   20   25   30   35",
-  ]
+  var rows: List<(Text, Text)> = [("hours ahead", "0    5    10   15   20   25   30   35")]
   for outlook in outlooks {
     strip = outlook.hours.map(ripeness => ripeness.letter).join("")
-    rows.push("  {outlook.line.title.pad_end(6)} {label(outlook.bunch)}  {strip}")
+    rows.push(("{outlook.line.title.pad_end(6)} {label(outlook.bunch)}", strip))
   }
 
   for truck in trucks {
-    title = "truck {truck.number}"
-    rows.push("  {title.pad_end(12)} {"#".repeat(truck.hours_left)} {kinds(truck.wanted)}")
+    rows.push(("truck {truck.number}", "{"#".repeat(truck.hours_left)} {kinds(truck.wanted)}"))
   }
 
-  rows.join("\n")
+  var width = 12
+  for (title, _) in rows { width = max(width, title.size) }
+
+  chart = rows.map(((title, strip)) => "  {title.pad_end(width)} {strip}").join("\n")
+  "If nobody hauls (g green, t turning, r ripe, x spoiled):\n{chart}"
 }
 
 pub fn tally(yard: Yard) -> Text {
