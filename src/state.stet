@@ -43,6 +43,8 @@ pub fn begin_game(seed: Int) {
 }
 
 pub fn pass_hour() {
+  claim saved_state.Database.change.calls.size == 1
+
   database.change(rules.no_caller(), (state, _) => {
     claim old state.saved_game is some(was)
       and state.saved_game is some(now)
@@ -61,6 +63,8 @@ pub fn play(name: Str, line: [Move]) -> Played {
   claim if succeeds {
     any was: Yard { rulebook.is_line(was, line, result.events, result.yard) }
   }
+
+  claim saved_state.Database.change.calls.size == 1  // So the line isn't played twice.
 
   database.change(rules.no_caller(), (state, _) => {
     // The player's whole line is saved, and what they're shown is what was saved.

@@ -32,6 +32,21 @@ pub const options: listener.Options = listener.Options {
 type Player { name: Text, seen: Int, hears_news: Bool = true }
 
 pub fn handle_connection(edit connection: listener.Connection) {
+  // The game is only changed in answer to a line, and each line is answered once, as it was read.
+  claim never uses saved_state.Database.change except [Player.respond]
+  claim before Player.respond(_, request) {
+    last protocol.parse returned some(parsed) and request == parsed
+  }
+
+  claim before protocol.parse(text) { last Player.read_line returned typed and text == typed }
+  claim before Player.respond(_, _) {
+    after Player.respond(_, _) returned _ { Player.read_line called }
+  }
+
+  claim before Player.read_line(_, _) {
+    after protocol.parse(_) returned some(_) { Player.respond called }
+  }
+
   connection.send("THE BANANA CABLEWAY\nWhat's your name?\n\n")
   connection.mark_idle()
 
@@ -93,6 +108,7 @@ fn Player.take_news(edit self, through: Int) -> Text {
 fn Player.respond(edit self, request: protocol.Request) -> Text {
   // Nothing else that a player can ask for changes the game, not even a trial.
   claim before saved_state.Database.change(_, _, _) { request is :play(_) }
+  claim never uses saved_state.Database.change except [state.play]
   claim before state.play(_, moves) { request is :play(line) and moves == line }
   claim state.play.calls.size == if request is :play(_) { 1 } else { 0 }
 
