@@ -1,5 +1,5 @@
 // A yard, with the seed that decides what will arrive there.
-import ./arrivals { Arrivals }
+import ./arrivals
 import ./moves { Event, Move, Refusal }
 import ./rulebook
 import ./yard { Happening, Yard }
@@ -44,7 +44,7 @@ pub fn Game.play(edit self, line: [Move]) -> List<Event> fails Refused {
 
 // This game is the earlier one, as it was, or after one hour or one line of moves.
 pub spec fn Game.follows(self, earlier: Game) -> Bool {
-  is_after_hour = any arrived: Arrivals { rulebook.is_hour(earlier.yard, arrived, @yard) }
+  is_after_hour = rulebook.is_hour(earlier.yard, arrivals.draw(@seed, earlier.yard.hour), @yard)
   is_after_line = any line: List<Move> {
     any events: List<Event> { rulebook.is_line(earlier.yard, line, events, @yard) }
   }
