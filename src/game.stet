@@ -27,7 +27,7 @@ pub data Refused { index: Size, reason: Refusal }
 
 pub fn Game.play(edit self, line: [Move]) -> List<Event> fails Refused {
   claim if fails { identical(self, old self) }
-  claim if fails Refused { index, .. } { rulebook.is_stuck_at(old @yard, line, index) }
+  claim if fails Refused { index, reason } { rulebook.is_stuck_at(old @yard, line, index, reason) }
   claim if succeeds { rulebook.is_line(old @yard, line, result, @yard) }
   claim @seed == old @seed
 

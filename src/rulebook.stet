@@ -4,7 +4,7 @@ import ./arrivals { Arrivals, Pick }
 import ./bunch { Bunch, Kind }
 import ./cable { is_linked, lasting, left_train, right_train }
 import ./layout { Line }
-import ./moves { Event, Move }
+import ./moves { Event, Move, Refusal }
 import ./shed { is_hour_at_shed, is_packed }
 import ./yard { Yard }
 
@@ -38,6 +38,51 @@ pub spec fn can_deliver(yard: Yard) -> Bool {
 
 spec fn is_wanted(yard: Yard, bunch: Bunch) -> Bool {
   yard.shed.trucks.any(truck => truck.wanted.has(bunch.kind()))
+}
+
+// What a player is told of a refused move is true of the yard, and is about that move.
+pub spec fn is_reason(yard: Yard, move: Move, reason: Refusal) -> Bool {
+  opaque
+  match move {
+    :set_field(_) | :set_route(_) => false
+    :couple(one, other) => if reason is :no_such_bunch(tag) {
+      (tag == one or tag == other) and not has_tag(yard, tag)
+    } else {
+      reason is :different_cables and has_tag(yard, one) and has_tag(yard, other)
+    }
+    :feed =>
+      stops_haul(yard, yard.field.line, right_train(yard.bunches(yard.field.line)), :main, reason)
+    :push => match yard.route.spur {
+      some(spur) => stops_haul(yard, :main, right_train(yard.bunches(:main)), spur, reason)
+      none => stops_delivery(yard, reason)
+    }
+    :pull => match yard.route.spur {
+      some(spur) => stops_haul(yard, spur, left_train(yard.bunches(spur)), :main, reason)
+      none => reason is :shed_is_one_way
+    }
+  }
+}
+
+spec fn has_tag(yard: Yard, tag: Int) -> Bool {
+  any line: Line { position(yard.bunches(line), tag) is not none }
+}
+
+spec fn stops_haul(yard: Yard, from: Line, train_size: Int, to: Line, reason: Refusal) -> Bool {
+  :no_room(line, room, needed) = reason else return stops_any_haul(yard, from, reason)
+  line == to
+    and room == to.capacity - yard.bunches(to).size
+    and room < needed
+    and needed == train_size
+}
+
+pub spec fn stops_delivery(yard: Yard, reason: Refusal) -> Bool {
+  :not_wanted(bunch) = reason else return stops_any_haul(yard, :main, reason)
+  yard.bunches(:main).last() == bunch and not is_wanted(yard, bunch)
+}
+
+spec fn stops_any_haul(yard: Yard, from: Line, reason: Refusal) -> Bool {
+  (reason is :no_hauls and yard.hauls == 0)
+    or (reason == :empty(from) and yard.bunches(from).is_empty())
 }
 
 pub spec fn position(bunches: [Bunch], tag: Int) -> Int? {
@@ -196,10 +241,11 @@ pub spec fn is_line(before: Yard, line: [Move], events: [Event], after: Yard) ->
   }
 }
 
-// The moves before `index` can be played, and then the one there is illegal.
-pub spec fn is_stuck_at(before: Yard, line: [Move], index: Int) -> Bool {
+// The moves before `index` can be played, and then the one there is illegal, for this reason.
+pub spec fn is_stuck_at(before: Yard, line: [Move], index: Int, reason: Refusal) -> Bool {
   0 <= index < line.size and any reached: Yard {
     not is_legal(reached, line[index])
+      and is_reason(reached, line[index], reason)
       and any events: List<Event> { is_line(before, line[..index], events, reached) }
   }
 }

@@ -69,6 +69,7 @@ pub fn Yard.hanging(self) -> Int { @cables.sum(cable => cable.bunches.size) }
 pub fn Yard.play(edit self, move: Move) -> Event fails Refusal {
   claim succeeds == rulebook.is_legal(old self, move)
   claim if fails { identical(self, old self) }
+  claim if fails Refusal(reason) { rulebook.is_reason(old self, move, reason) }
   claim if succeeds { rulebook.is_move(old self, move, result, self) }
 
   match move {
@@ -140,6 +141,7 @@ fn Yard.haul_left(edit self, from: Line, to: Line) -> Event fails Refusal {
 fn Yard.deliver(edit self) -> Event fails Refusal {
   claim succeeds == rulebook.can_deliver(old self)
   claim if fails { identical(self, old self) }
+  claim if fails Refusal(reason) { rulebook.stops_delivery(old self, reason) }
   claim if succeeds {
     rulebook.is_delivered(old self, self) and @hauls == old @hauls - 1
   }
