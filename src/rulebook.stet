@@ -4,8 +4,8 @@ import ./arrivals { Arrivals, Pick }
 import ./bunch { Bunch, Kind }
 import ./cable { is_linked, lasting, left_train, right_train }
 import ./layout { Line }
-import ./moves { Event, Move, Refusal }
-import ./shed { is_hour_at_shed, is_packed }
+import ./moves { Event, Move, Packing, Refusal }
+import ./shed { is_hour_at_shed, is_packed, is_served, loaded }
 import ./yard { Yard }
 
 // ## Moves
@@ -217,11 +217,20 @@ pub spec fn is_unloaded(before: Yard, event: Event, after: Yard) -> Bool {
   kept = after.bunches(:main)
   packed.size == was.size - kept.size
     and every at, packing in packed { packing.bunch == was[was.size - 1 - at] }
+    and names_trucks(before, packed)
     and match turned_away {
       none => packed.size == right_train(was)
       some(bunch) =>
         packed.size < right_train(was) and kept.last() == bunch and not is_wanted(after, bunch)
     }
+}
+
+// Each bunch is reported with the truck that got it, once those ahead of it had been packed.
+pub spec fn names_trucks(before: Yard, packed: [Packing]) -> Bool {
+  was = before.bunches(:main)
+  packed.size <= was.size and every at, packing in packed {
+    is_served(loaded(before.shed.trucks, was[was.size - at..]), packing.bunch.kind(), packing.truck)
+  }
 }
 
 // ## Lines of moves

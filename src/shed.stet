@@ -105,6 +105,7 @@ pub fn Shed.receive(edit self, bunch: Bunch) -> Truck? {
     == old @filled + if result is some(truck) and truck.wanted.size == 0 { 1 } else { 0 }
 
   claim if result is not none { is_packed(old self, [bunch], self) }
+  claim if result is some(truck) { is_served(old @trucks, bunch.kind(), truck) }
 
   at = @soonest_truck_for(bunch.kind()) else return none
   edit wanted = @trucks[at].wanted
@@ -148,6 +149,13 @@ spec fn with_one_packed(trucks: [Truck], kind: Kind) -> [Truck] {
   } else {
     trucks.with_item_at(at, Truck { ..truck, wanted })
   }
+}
+
+// This is the truck that gets a bunch of this kind, with what it still wants after that.
+pub spec fn is_served(trucks: [Truck], kind: Kind, served: Truck) -> Bool {
+  at = trucks.find_where(truck => is_due_first(trucks, truck, kind)) else return false
+  request = trucks[at].wanted.find(kind) else return false
+  served.number == trucks[at].number and served.wanted == trucks[at].wanted.without(request)
 }
 
 // The truck wants this kind, and no other that does leaves sooner.

@@ -159,6 +159,7 @@ fn Yard.deliver(edit self) -> Event fails Refusal {
     invariant if packed.is_empty() { identical(@shed, old @shed) } else { can_deliver }
     invariant main.bunches == was[..main.bunches.size]
     invariant every at, packing in packed { packing.bunch == was[was.size - 1 - at] }
+    invariant rulebook.names_trucks(old self, packed)
     invariant is_packed(old @shed, was[main.bunches.size..], @shed)
     invariant every kind: Kind {
       (old @shed).demand(kind) - @shed.demand(kind)
