@@ -2,8 +2,9 @@
 
 ## Open questions
 SPEC.md is a short brief, so these were decided here.
-- **Does "never stops" include the time that the server is down?** Taken as no. The clock runs whether or not anyone is connected, and a restart carries on from the saved hour.
+- **Does "never stops" include the time that the server is down?** Taken as no. The clock runs whether or not anyone is connected, and a restart carries on from the start of the saved hour. So a server that's restarted more often than `--hour` never moves on.
 - **Who is in the crew?** Everyone who can reach the port. There's one plantation and one tally, and a name is only a label, with no password.
+- **Should the limit on lines be for each address?** Taken as no, since a crew may share one. It's for each connection, so a client that keeps reconnecting can save thousands of free moves a second, and flood the news.
 - **What happens to a bunch that the shed refuses?** It stays on the cable, and blocks those behind it until it's parked, wanted or spoiled.
 - **Does a spoiled bunch stay on the cable?** No. It's cut down at once, since SPEC.md counts it apart from those that hang.
 - **Should lines that are sent together be answered one by one?** Taken as no. Their replies may wait until the last is saved, so a crash can leave several saved and unanswered. Answering each at once would drop the later lines of a client that hangs up without reading.

@@ -56,7 +56,7 @@ Bunches run from left to right, and `o` is room for one more. `02Lt` is bunch 2,
 
 ## What's proved
 
-src/rulebook.stet says what a move and an hour may do. **Every save after a game's first is proved to follow from the one before,** by one hour, by one line of legal moves, or by no change. That covers any code that saves, so these hold of the saved game.
+src/rulebook.stet says what a move and an hour may do. **Every save after a game's first is proved to follow from the one before,** by one hour that brings what the seed decides, by one line of legal moves, or by no change. That covers any code that saves, so these hold of the saved game.
 - **Order.** No move or hour reorders the bunches on a cable, and no cable holds more than its capacity.
 - **Spurs.** Bunches enter and leave a spur at the same end, so the last one in is the first one out.
 - **The shed.** Each bunch that it takes closes one open request for its size and ripeness at that moment, on the truck that wants it and leaves soonest. Nothing else changes an order's wants, until its truck's time is up.
@@ -67,7 +67,8 @@ src/rulebook.stet says what a move and an hour may do. **Every save after a game
 - **The clock** never goes back. That's also checked on every save.
 
 These are proved too.
-- A move is accepted exactly when it's legal. A line is played to its end, or else it's refused at an illegal move and leaves the game as it was.
+- A move is accepted exactly when it's legal. A line is played to its end, or else it's refused at an illegal move and leaves the game as it was. The reason for a refusal is true of that move.
+- A delivery reports the truck that got each bunch, and what that truck still wants.
 - The moves that were read from a player's line are the ones that are played, once, and the map for the reply is drawn from the yard that was saved. No other command saves anything, not even `try`.
 - A bunch is picked at an age of 8 at most. A truck wants two to four bunches, none of them spoiled, and waits 20 to 30 hours.
 
@@ -80,5 +81,5 @@ These are proved too.
 
 ### What's only tested
 - Random games against a separate model, with lines of up to 300 moves, check the moves, the hours and the tally again, and that forecasts come true.
-- Other tests cover a new game's opening, reading commands, the map, the wording, the reason that a refusal gives, the truck that a reply names, the news, and the limits on a connection.
-- The whole server is run on a simulated disk and network, to check that hours pass, that players who act at once get whole turns, and that a confirmed line survives a crash.
+- Other tests cover a new game's opening, reading commands, the map, the wording, the news, and the limits on a connection.
+- The whole server is run on a simulated disk and network, to check that hours pass, that players who act at once get whole turns, that a confirmed line survives a crash, and that a shutdown leaves no saved line unanswered on a healthy disk.

@@ -16,7 +16,7 @@ import ./wording
 
 const max_line_size = 1_024
 
-// Switches and couplings cost no hauls, so this is what keeps a runaway client from flooding the
+// Switches and couplings cost no hauls, so this is what keeps one connection from flooding the
 // disk and the news.
 const pace = rate_limit.BucketLimit { n: 10, per: 1s, burst: 50 }
 
