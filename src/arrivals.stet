@@ -19,7 +19,7 @@ pub data Pick { field: Field, size: BunchSize, age: PickedAge }
 // `stay` is how many hours the truck will wait.
 pub data Order { wanted: List<Kind>, stay: Size } where wanted.size > 0 and stay > 0
 
-// The pick needs room on its line, and the order needs a free dock, or else they don't come.
+// The pick needs room on its line, and the order needs room on the road, or else they don't come.
 pub data Arrivals { pick: Pick? = none, order: Order? = none }
 
 pub fn draw(seed: Int, hour: Size) -> Arrivals {

@@ -11,6 +11,7 @@ import ./yard { Yard }
 
 data Fruit { id: Int, size: BunchSize, age: Int }
 data Lorry { number: Int, leaves_at: Int, wants: List<(BunchSize, Int)> }
+data Queued { number: Int, stay: Int, wants: List<(BunchSize, Int)> }
 
 // Each list is in the order that its bunches would leave: a queue from its front, and a spur from
 // its mouth.
@@ -18,6 +19,8 @@ type Model {
   lines: List<List<Fruit>> = List.filled(6, List<Fruit>()),
   couplings: List<(Int, Int)> = [],
   lorries: List<Lorry> = [],
+  road: List<Queued> = [],
+  joined: Int = 0,
   field: Int = 0,
   route: Int = 3,
   hauls: Int = 12,
@@ -61,10 +64,15 @@ fn Model.pass_hour(edit self, arrived: Arrivals) {
   hour = @hour
   @outcomes.add("M".repeat(@lorries.count(lorry => lorry.leaves_at == hour)))
   @lorries.retain(lorry => lorry.leaves_at != hour)
-  if arrived.order is some(order) and @lorries.size < 3 {
+  if arrived.order is some(order) and @road.size < 3 {
     wants = order.wanted.map(kind => (kind.size, Int(kind.ripeness)))
-    number = @outcomes.size + @lorries.size + 1
-    @lorries.push(Lorry { number, leaves_at: hour + order.stay, wants })
+    @joined += 1
+    @road.push(Queued { number: @joined, stay: order.stay, wants })
+  }
+
+  if @lorries.size < 3 and @road.size > 0 {
+    next = @road.remove(0)
+    @lorries.push(Lorry { number: next.number, leaves_at: hour + next.stay, wants: next.wants })
   }
 }
 
@@ -170,6 +178,12 @@ fn expect_same(yard: Yard, model: Model) {
   expect model.lorries == yard.shed.trucks.map(truck => Lorry {
     number: truck.number,
     leaves_at: yard.hour + truck.hours_left,
+    wants: truck.wanted.map(kind => (kind.size, Int(kind.ripeness))),
+  })
+
+  expect model.road == yard.shed.road.map(truck => Queued {
+    number: truck.number,
+    stay: truck.hours_left,
     wants: truck.wanted.map(kind => (kind.size, Int(kind.ripeness))),
   })
 

@@ -1,15 +1,17 @@
-// The packing shed: the trucks at its docks, their orders, and the crew's tally.
+// The packing shed: the trucks at its docks and on its road, their orders, and the crew's tally.
 import server/store
 import ./arrivals { Order }
 import ./bunch { Bunch, Kind }
 
 pub const docks = 3
+const road_capacity = 3
 
-// `wanted` is what's still open of its order.
+// `wanted` is what's still open of its order. On the road, `hours_left` is the whole of its stay.
 pub data Truck { number: Size, hours_left: Size, wanted: List<Kind> }
 
 pub type Shed {
-  pub readonly trucks: List<Truck> = [],  // in the order that they came
+  pub readonly trucks: List<Truck> = [],  // at the docks, in the order that they came
+  pub readonly road: List<Truck> = [],    // waiting for a dock, with the next one first
   pub readonly orders: Size = 0,          // how many trucks have ever come
   pub readonly filled: Size = 0,
   pub readonly missed: Size = 0,
@@ -17,22 +19,31 @@ pub type Shed {
   pub readonly best_streak: Size = 0,
   pub readonly packed: Size = 0,  // bunches
 }
-  // Each order is open, filled or missed, and is counted once.
-  claim @orders == @trucks.size + @filled + @missed
-  claim @trucks.size <= docks
+  // Each order is on the road, open, filled or missed, and is counted once.
+  claim @orders == @road.size + @trucks.size + @filled + @missed
+  claim @trucks.size <= docks and @road.size <= road_capacity
 
-  // A truck is only there while its order is open.
+  // A truck is only there while it has time left and wants something.
   claim every truck in @trucks { truck.hours_left > 0 and truck.wanted.size > 0 }
+  claim every truck in @road { truck.hours_left > 0 and truck.wanted.size > 0 }
 
 pub Shed is store.Row
 
 pub fn Shed.new() -> Shed { Shed {} }
 
-// Returns the new truck, or none if there's no dock for it.
-pub fn Shed.admit(edit self, order: Order) -> Truck? {
-  if @trucks.size >= docks { return none }
+// Returns the new truck, or none if the road has no room for it.
+pub fn Shed.join_road(edit self, order: Order) -> Truck? {
+  if @road.size >= road_capacity { return none }
   @orders += 1
   truck = Truck { number: @orders, hours_left: order.stay, wanted: order.wanted }
+  @road.push(truck)
+  truck
+}
+
+// Docks the first truck on the road if it can, and returns it.
+pub fn Shed.dock_next(edit self) -> Truck? {
+  if @road.is_empty() or @trucks.size >= docks { return none }
+  truck = @road.remove(0)
   @trucks.push(truck)
   truck
 }
@@ -60,7 +71,7 @@ pub spec fn is_hour_at_shed(before: Shed, order: Order?, after: Shed) -> Bool {
         and after.trucks[at].wanted == was.wanted
         and after.trucks[at].hours_left == was.hours_left - 1
     }
-    and is_admitted(order, staying.size, before.orders + 1, after.trucks[staying.size..])
+    and is_road_moved(before, order, staying.size, after)
     and after.missed == before.missed + leaving
     and after.streak == (if leaving > 0 { 0 } else { before.streak })
     and after.best_streak == before.best_streak
@@ -68,9 +79,19 @@ pub spec fn is_hour_at_shed(before: Shed, order: Order?, after: Shed) -> Bool {
     and after.packed == before.packed
 }
 
-// The order's truck comes if there's a dock for it, and no other does.
-spec fn is_admitted(order: Order?, docks_in_use: Int, number: Int, came: [Truck]) -> Bool {
-  if order is some(placed) and docks_in_use < 3 {
+// **The road.** The order's truck joins at the back if there's room. Then the first one docks, just
+// as it was, if there's a dock for it. No other truck comes, goes or changes.
+spec fn is_road_moved(before: Shed, order: Order?, docks_in_use: Int, after: Shed) -> Bool {
+  docked = after.trucks[docks_in_use.clamp(0, after.trucks.size)..]
+  line = docked + after.road
+  line.size >= before.road.size
+    and line[..before.road.size] == before.road
+    and is_joined(order, before.road.size, before.orders + 1, line[before.road.size..])
+    and docked.size == if line.size > 0 and docks_in_use < 3 { 1 } else { 0 }
+}
+
+spec fn is_joined(order: Order?, waiting: Int, number: Int, came: [Truck]) -> Bool {
+  if order is some(placed) and waiting < 3 {
     came.size == 1
       and came[0].number == number
       and came[0].wanted == placed.wanted
@@ -123,6 +144,7 @@ pub fn Shed.receive(edit self, bunch: Bunch) -> Truck? {
 pub spec fn is_packed(before: Shed, bunches: [Bunch], after: Shed) -> Bool {
   left_full = before.trucks.size - after.trucks.size
   after.trucks == loaded(before.trucks, bunches)
+    and after.road == before.road
     and after.packed == before.packed + bunches.size
     and after.filled == before.filled + left_full
     and after.missed == before.missed

@@ -3,7 +3,7 @@ const large_ripe = Kind { size: :large, ripeness: :ripe }
 const small_green_bunch = Bunch { serial: 0, size: :small, age: 0 }
 
 fn Shed.open_order(edit self, wanted: List<Kind>, stay: Size) {
-  expect @admit(Order { wanted, stay }) is not none
+  expect @join_road(Order { wanted, stay }) is some(truck) and @dock_next() == truck
 }
 
 test "a truck waits for its hours, and then its order is missed" {
@@ -14,11 +14,27 @@ test "a truck waits for its hours, and then its order is missed" {
   expect shed.trucks == [] and shed.missed == 1
 }
 
-test "a fourth truck finds no dock" {
+test "a fourth truck finds no dock, and a seventh no room on the road" {
   var shed = Shed.new()
   for _ in 0..3 { shed.open_order([small_green], stay: 2) }
-  expect shed.admit(Order { wanted: [small_green], stay: 2 }) is none
-  expect shed.orders == 3
+  order = Order { wanted: [small_green], stay: 2 }
+  for number in 4..=6 {
+    expect shed.join_road(order)?.number == number
+    expect shed.dock_next() is none
+  }
+
+  expect shed.join_road(order) is none
+  expect shed.orders == 6
+}
+
+test "a truck's order isn't open, and its stay doesn't start, until it docks" {
+  var shed = Shed.new()
+  waiting = shed.join_road(Order { wanted: [small_green], stay: 2 })
+  for _ in 0..100 { expect shed.pass_hour() == [] }
+  expect shed.receive(small_green_bunch) is none
+
+  expect shed.dock_next() == waiting
+  expect shed.receive(small_green_bunch)?.number == 1
 }
 
 test "a bunch has to fit in both size and ripeness" {

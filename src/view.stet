@@ -40,7 +40,14 @@ pub fn look(yard: Yard) -> Text {
     )
   }
 
+  for truck in yard.shed.road { rows.push("  {on_road(truck)}") }
+
   rows.join("\n")
+}
+
+pub fn on_road(truck: Truck) -> Text {
+  terms = "will stay {truck.hours_left}h and wants {kinds(truck.wanted)}"
+  "Truck {truck.number} is on the road, {terms}"
 }
 
 fn row(title: Str, drawing: Str) -> Text { "  {title.pad_end(6)} {drawing}" }
@@ -84,9 +91,10 @@ pub fn forecast(trucks: [Truck], outlooks: [Outlook]) -> Text {
 
 pub fn tally(yard: Yard) -> Text {
   shed = yard.shed
+  present = "{shed.trucks.size} open, {shed.road.size} on the road"
   fates = "{yard.hanging()} hanging + {shed.packed} packed + {yard.spoiled} spoiled"
   """
-    Orders: {shed.filled} filled, {shed.missed} missed, {shed.trucks.size} open.
+    Orders: {shed.filled} filled, {shed.missed} missed, {present}.
     Filled in a row: {shed.streak}. The crew's best: {shed.best_streak}.
     Bunches: {yard.picked} picked = {fates}.
     """

@@ -24,6 +24,22 @@ test "the map shows trains, free hooks, the switches and the orders" {
     """
 }
 
+fn game_at(hour: Size) -> Game {
+  var game = Game.new(1)
+  while game.yard.hour < hour { _ = game.pass_hour() }
+  game
+}
+
+test "the map lists the road in order, below the docked trucks" {
+  expect look(game_at(14).yard).ends_with("""
+      Truck 3 leaves in 17h and wants Sg Mt Lt Lt
+      Truck 4 is on the road, will stay 28h and wants Mg Lg Lr Lr
+      Truck 5 is on the road, will stay 25h and wants Mg Mr Lt
+      Truck 6 is on the road, will stay 23h and wants Sg Lg Lg
+    """)
+  expect game_at(31).yard.shed.road.map(truck => truck.number) == [5, 6]
+}
+
 test "the forecast lines up bunches and trucks under the hours" {
   game = game_in_play()
   rows = forecast(game.yard.shed.trucks, outlooks(game)).lines()
@@ -36,7 +52,7 @@ test "the tally accounts for every order and bunch" {
   var game = game_in_play()
   _ = game.play([:set_route(:shed), :push])
   expect tally(game.yard) == """
-    Orders: 0 filled, 0 missed, 2 open.
+    Orders: 0 filled, 0 missed, 2 open, 0 on the road.
     Filled in a row: 0. The crew's best: 0.
     Bunches: 10 picked = 9 hanging + 1 packed + 0 spoiled.
     """

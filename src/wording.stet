@@ -2,7 +2,7 @@
 import ./bunch { Bunch }
 import ./game { Refused }
 import ./moves { Event, Move, Packing, Refusal }
-import ./view { kinds, label }
+import ./view { kinds, label, on_road }
 import ./yard { Happening, Yard }
 
 pub const help: Str = """
@@ -78,7 +78,8 @@ pub fn hour_news(yard: Yard, happened: [Happening]) -> Text {
       :picked(bunch, line) => " {label(bunch)} was hung on {line.title}."
       :truck_missed(truck) =>
         "\nTruck {truck.number} left without {kinds(truck.wanted)}. Order missed."
-      :truck_came(truck) =>
+      :truck_joined(truck) => "\n{on_road(truck)}."
+      :truck_docked(truck) =>
         "\nTruck {truck.number} is here for {truck.hours_left}h and wants {kinds(truck.wanted)}."
     })
   }

@@ -73,3 +73,34 @@ test "the hour's news tells what spoiled, what was picked, and which trucks left
     Truck 2 is here for 20h and wants Sg.
     """
 }
+
+// Returns what's said of trucks as this hour begins, in a game where nobody moves.
+fn truck_news(hour: Size) -> Text {
+  var game = Game.new(1), happened = List<Happening>()
+  while game.yard.hour < hour { happened = game.pass_hour() }
+  hour_news(game.yard, happened).lines()[1..].join("\n")
+}
+
+test truck_news {
+  11 => "Truck 3 is here for 20h and wants Sg Mt Lt Lt."
+  12 => "Truck 4 is on the road, will stay 28h and wants Mg Lg Lr Lr."
+  15 => ""
+  31 => """
+    Truck 3 left without Sg Mt Lt Lt. Order missed.
+    Truck 4 is here for 28h and wants Mg Lg Lr Lr.
+    """
+  32 => "Truck 7 is on the road, will stay 22h and wants St St Lg Lt."
+}
+
+test "when one truck joins and another docks, the news tells of both, in that order" {
+  var yard = Yard.new()
+  for stay in [4, 20, 20, 21] { _ = yard.pass_hour(Arrivals { order: small_order(stay) }) }
+
+  happened = yard.pass_hour(Arrivals { order: small_order(stay: 22) })
+  expect hour_news(yard, happened) == """
+    Hour 5. Hauls: 12.
+    Truck 1 left without Sg. Order missed.
+    Truck 5 is on the road, will stay 22h and wants Sg.
+    Truck 4 is here for 21h and wants Sg.
+    """
+}

@@ -198,7 +198,8 @@ pub type Happening =
   | spoiled(Bunch, Line)
   | picked(Bunch, Line)
   | truck_missed(Truck)
-  | truck_came(Truck)
+  | truck_joined(Truck)  // It's left waiting on the road.
+  | truck_docked(Truck)
 
 pub fn Yard.pass_hour(edit self, arrived: Arrivals) -> List<Happening> {
   claim rulebook.is_hour(old self, arrived, self)
@@ -212,9 +213,10 @@ pub fn Yard.pass_hour(edit self, arrived: Arrivals) -> List<Happening> {
   }
 
   for truck in @shed.pass_hour() { happened.push(:truck_missed(truck)) }
-  if arrived.order is some(order) and @shed.admit(order) is some(truck) {
-    happened.push(:truck_came(truck))
-  }
+  joined = if arrived.order is some(order) { @shed.join_road(order) } else { none }
+  docked = @shed.dock_next()
+  if joined is some(truck) and joined != docked { happened.push(:truck_joined(truck)) }
+  if docked is some(truck) { happened.push(:truck_docked(truck)) }
 
   happened
 }
