@@ -481,3 +481,42 @@ test "a crash keeps the first of the lines that were sent together, and all that
     expect maps.find(after) is some(saved) and saved > 0 and saved >= answered
   })
 }
+
+// The last program that had no road wrote these files, with --seed 1, by hour 14.
+const saved_before_the_road = embed "../test/saved_before_the_road/"
+
+test "a game that was saved before there was a road opens as it was, and carries on" {
+  paths = saved_before_the_road.map(((name, _)) => "data/{name}")
+  scenarios.run(
+    main,
+    settings: ["--listen", "127.0.0.1:8090", "--hour", "1m"],
+    files: List.filled_by(paths.size, at => (paths[at][..], saved_before_the_road[at].1)),
+    () => {
+      join("ann")
+      expect send("ann", "look") == """
+        Hour 14. Hauls: 12 of 12. Orders filled: 0, with 0 in a row.
+          east     --08Lg--05Mt--04Mt--03Mt--02Lt-->+
+          west     --10Sg--09Lg--07Lt--06Sg--01Mt-- |
+                 +----------------------------------+
+          main   +>---o-----o-----o-----o-----o---->+
+                 +----------------------------------+
+          spur a +>---o-----o-----o-----o----]
+          spur b   ---o-----o-----o----]
+          spur c   ---o-----o----]
+          shed     --[ 3 trucks ]
+          Truck 1 leaves in 20h and wants St Sr Mt Lt
+          Truck 2 leaves in 23h and wants Mg Mr Lr
+          Truck 3 leaves in 17h and wants Sg Mt Lt Lt
+        """
+      expect send("ann", "tally").starts_with("Orders: 0 filled, 0 missed, 3 open, 0 on the road.")
+
+      wait(hour)
+      power_loss()
+      start([])
+      join("bo")
+      after = send("bo", "look")
+      expect after.starts_with("Hour 15.")
+      expect after.ends_with("\n  Truck 4 is on the road, will stay 26h and wants St Sr Mg Lr")
+    },
+  )
+}

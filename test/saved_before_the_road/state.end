@@ -1,0 +1,2 @@
+
+310428468 3299 9 2 1854
