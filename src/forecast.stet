@@ -1,7 +1,8 @@
-// How the bunches will ripen if nobody hauls.
+// How the bunches will ripen, and when the trucks will dock, if nobody moves.
 import ./bunch { Bunch, Ripeness }
 import ./game { Game }
 import ./layout { Line }
+import ./shed { Shed, Truck }
 
 // `hours[n]` is the bunch's ripeness n hours from now. It ends with the hour in which it spoils.
 pub data Outlook { line: Line, bunch: Bunch, hours: List<Ripeness> }
@@ -33,3 +34,18 @@ pub fn outlooks(game: Game) -> List<Outlook> {
 }
 
 fn Outlook.has_ended(self) -> Bool { @hours.last() == Ripeness.spoiled }
+
+// This truck is on the road, and docks `hours` from now.
+pub data Wait { truck: Truck, hours: Size }
+
+// Lists the trucks on the road, in order. Any that join later are behind them, and don't matter.
+pub fn waits(shed: Shed) -> List<Wait> {
+  var future = copy shed, found = List<Wait>(), hours = 0
+  while not future.road.is_empty() {
+    hours += 1
+    _ = future.pass_hour()
+    if future.dock_next() is some(truck) { found.push(Wait { truck, hours }) }
+  }
+
+  found
+}

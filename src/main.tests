@@ -252,7 +252,10 @@ fn Game.accepts(edit self, typed: Str) -> Bool {
 fn expect_shows(player: Str, game: Game) {
   expect send(player, "look") == view.look(game.yard)
   expect send(player, "tally") == view.tally(game.yard)
-  expect send(player, "forecast") == view.forecast(game.yard.shed.trucks, forecast.outlooks(game))
+
+  shed = game.yard.shed
+  expect send(player, "forecast")
+    == view.forecast(shed.trucks, forecast.waits(shed), forecast.outlooks(game))
 }
 
 table Typed | text: Str {

@@ -214,6 +214,21 @@ fn expect_forecast_comes_true(game: Game, take model: Model) {
   }
 }
 
+fn expect_road_forecast_comes_true(game: Game, take model: Model) {
+  waits = forecast.waits(game.yard.shed)
+  expect waits.map(wait => Int(wait.truck.number)) == model.road.map(queued => queued.number)
+
+  // No truck waits for over 33 hours, or stays for over 30.
+  for ahead in 0..=63 {
+    for wait in waits {
+      is_docked = model.lorries.any(lorry => lorry.number == wait.truck.number)
+      expect is_docked == (wait.hours <= ahead < wait.hours + wait.truck.hours_left)
+    }
+
+    model.pass_hour(arrivals.draw(game.seed, model.hour))
+  }
+}
+
 // Couplings are mostly of bunches that share a cable.
 fn random_move(edit rng: random.Rng, model: Model) -> Move {
   line = model.lines[rng.below(6)]
@@ -272,6 +287,7 @@ fn play_against_model(seed: Int, hours: Int) -> Model {
     }
 
     if hour % 20 == 0 { expect_forecast_comes_true(game, model) }
+    if hour % 20 == 10 { expect_road_forecast_comes_true(game, model) }
     _ = game.pass_hour()
     model.pass_hour(arrivals.draw(seed, model.hour))
     expect_same(game.yard, model)

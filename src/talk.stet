@@ -130,7 +130,8 @@ fn Player.respond(edit self, request: protocol.Request) -> Text {
 fn current_game() -> Game { database.state().game() }
 
 fn show_forecast(game: Game) -> Text {
-  view.forecast(game.yard.shed.trucks, forecast.outlooks(game))
+  shed = game.yard.shed
+  view.forecast(shed.trucks, forecast.waits(shed), forecast.outlooks(game))
 }
 
 // Plays the moves on a copy of the game, which is then dropped.

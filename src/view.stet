@@ -1,10 +1,12 @@
 // Draws the game as plain ASCII, within 80 columns. No drawing has an empty line, since that ends
 // a reply.
 import ./bunch { Bunch, Kind }
-import ./forecast { Outlook }
+import ./forecast { Outlook, Wait }
 import ./layout { Field, Line, Route }
 import ./shed { Truck }
 import ./yard { max_hauls, Yard }
+
+const max_strip_hours = 40
 
 // Bunches run from left to right. The track that the switches have set is joined up, and doubles
 // back below the field lines and below the main line.
@@ -71,22 +73,28 @@ pub fn kinds(wanted: [Kind]) -> Text { wanted.map(kind => code(kind)).join(" ") 
 fn code(kind: Kind) -> Text { "{kind.size.letter}{kind.ripeness.letter}" }
 
 // Each column is an hour, so a truck's row shows which ripenesses it will still be there for.
-pub fn forecast(trucks: [Truck], outlooks: [Outlook]) -> Text {
+pub fn forecast(trucks: [Truck], waits: [Wait], outlooks: [Outlook]) -> Text {
   var rows: List<(Text, Text)> = [("hours ahead", "0    5    10   15   20   25   30   35")]
   for outlook in outlooks {
     strip = outlook.hours.map(ripeness => ripeness.letter).join("")
     rows.push(("{outlook.line.title.pad_end(6)} {label(outlook.bunch)}", strip))
   }
 
-  for truck in trucks {
-    rows.push(("truck {truck.number}", "{"#".repeat(truck.hours_left)} {kinds(truck.wanted)}"))
-  }
+  for truck in trucks { rows.push(truck_row(truck, wait: 0)) }
+  for wait in waits { rows.push(truck_row(wait.truck, wait.hours)) }
 
   var width = 12
   for (title, _) in rows { width = max(width, title.size) }
 
   chart = rows.map(((title, strip)) => "  {title.pad_end(width)} {strip}").join("\n")
   "If nobody hauls (g green, t turning, r ripe, x spoiled):\n{chart}"
+}
+
+// Returns the row's title and the rest of it, for a truck that docks in `wait` hours.
+fn truck_row(truck: Truck, wait: Size) -> (Text, Text) {
+  var strip = ".".repeat(wait) + "#".repeat(truck.hours_left)
+  if strip.size > max_strip_hours { strip = "{strip[..max_strip_hours]}>" }
+  ("truck {truck.number}", "{strip} {kinds(truck.wanted)}")
 }
 
 pub fn tally(yard: Yard) -> Text {

@@ -1,4 +1,4 @@
-import ./forecast { outlooks }
+import ./forecast { outlooks, waits }
 import ./game { Game }
 
 fn game_in_play() -> Game {
@@ -40,12 +40,31 @@ test "the map lists the road in order, below the docked trucks" {
   expect game_at(31).yard.shed.road.map(truck => truck.number) == [5, 6]
 }
 
+fn forecast_of(game: Game) -> Text {
+  forecast(game.yard.shed.trucks, waits(game.yard.shed), outlooks(game))
+}
+
 test "the forecast lines up bunches and trucks under the hours" {
-  game = game_in_play()
-  rows = forecast(game.yard.shed.trucks, outlooks(game)).lines()
+  chart = forecast_of(game_in_play())
+  rows = chart.lines()
   expect rows[1] == "  hours ahead  0    5    10   15   20   25   30   35"
   expect rows.has("  main   01Mt  ttttttttttrrrrrrrrrrrrx")
   expect rows.has("  truck 1      ######################## St Sr Mt Lt")
+}
+
+test "the forecast shows when each truck on the road will dock, and how long it will stay" {
+  expect forecast_of(game_at(14)).ends_with("""
+      truck 3      ################# Sg Mt Lt Lt
+      truck 4      .................#######################> Mg Lg Lr Lr
+      truck 5      ....................####################> Mg Mr Lt
+      truck 6      .......................#################> Sg Lg Lg
+    """)
+  expect forecast_of(game_at(30)).contains("\n  truck 4      .{"#".repeat(28)} Mg Lg Lr Lr\n")
+}
+
+test "a strip of 40 hours is whole, and one of 41 is cut" {
+  expect forecast_of(game_at(19)).contains("truck 4      {".".repeat(12)}{"#".repeat(28)} Mg")
+  expect forecast_of(game_at(18)).contains("truck 4      {".".repeat(13)}{"#".repeat(27)}> Mg")
 }
 
 test "the tally accounts for every order and bunch" {
@@ -59,7 +78,7 @@ test "the tally accounts for every order and bunch" {
 }
 
 test "the millionth truck's row still starts under hour 0" {
-  rows = forecast([Truck { number: 1_000_000, hours_left: 5, wanted: [] }], []).lines()
+  rows = forecast([Truck { number: 1_000_000, hours_left: 5, wanted: [] }], [], []).lines()
   expect rows[2].contains("truck 1000000 ") and rows[2].find('#') == rows[1].find('0')
 }
 
@@ -68,11 +87,17 @@ type Stay = Int where 1 <= it <= 30
 test "whatever the trucks' numbers, each column of the forecast is one hour in every row" (
   seed: Int,
   docked: [(Size, Stay); 3],
+  waiting: [(Size, Stay, u8); 3],
 ) {
   wanted = List.filled(4, Kind { size: :large, ripeness: :ripe })
   trucks = docked.map(((number, hours_left)) => Truck { number, hours_left, wanted })
+  road = waiting.map(((number, hours_left, hours)) => Wait {
+    truck: Truck { number, hours_left, wanted },
+    hours,
+  })
+
   bunches = outlooks(Game.new(seed))
-  rows = forecast(trucks, bunches).lines()
+  rows = forecast(trucks, road, bunches).lines()
   now = rows[1].find('0') else panic("the hours start at 0")
 
   for at, bunch in bunches {
@@ -83,6 +108,14 @@ test "whatever the trucks' numbers, each column of the forecast is one hour in e
     row = rows[2 + bunches.size + at]
     expect row[..now].trim() == "truck {truck.number}"
     expect row[now..] == "{"#".repeat(truck.hours_left)} Lr Lr Lr Lr"
+  }
+
+  for at, (number, stay, wait) in waiting {
+    row = rows[5 + bunches.size + at]
+    end = wait + stay
+    strip = List.filled_by(min(end, 40), ahead => if ahead < wait { "." } else { "#" }).join("")
+    expect row[..now].trim() == "truck {number}"
+    expect row[now..] == "{strip}{if end > 40 { ">" } else { "" }} Lr Lr Lr Lr"
   }
 
   expect rows.all(row => row.size <= 80)
