@@ -24,7 +24,7 @@
 - Lines that are sent together may be answered together, so a crash can leave several saved and unanswered.
 - A refusal begins with `No:` and costs nothing. A push to the shed is refused if its first bunch fits no order.
 - A bunch that the shed refuses stays on the cable, and blocks those behind it. A spoiled one is cut down at once.
-- A decline is refused first if that truck isn't on the road, and then for want of hauls. Trucks are numbered as they join the road, and their numbers never start again.
+- A decline is refused first if that truck isn't on the road, and then for want of hauls. Trucks are numbered as they join the road, and their numbers never start again. `decline` with a number over 2^56 isn't a command.
 - `gate shut` and `gate open` get the same reply even if the gate already was so. Opening it docks nobody until the next hour.
 - A reply that begins with `Unsure:` means that the disk failed partway, and the moves may have been saved.
 - While the game can't be saved, moves are refused and no hour passes.

@@ -265,6 +265,7 @@ table Typed | text: Str {
   deliver   | "couple 3 2; feed east; push shed"
   couple    | "couple 6 7; set c"
   push      | "push"
+  decline   | "decline 4"
 }
 
 type Step = play(Typed) | rehearse(Typed) | hour | crash | power_cut
@@ -511,7 +512,8 @@ test "a game that was saved before there was a road opens as it was, and carries
           Truck 2 leaves in 23h and wants Mg Mr Lr
           Truck 3 leaves in 17h and wants Sg Mt Lt Lt
         """
-      expect send("ann", "tally").starts_with("Orders: 0 filled, 0 missed, 3 open, 0 on the road.")
+      expect send("ann", "tally")
+        .starts_with("Orders: 0 filled, 0 missed, 0 declined, 3 open, 0 on the road.")
 
       wait(hour)
       power_loss()
@@ -522,4 +524,46 @@ test "a game that was saved before there was a road opens as it was, and carries
       expect after.ends_with("\n  Truck 4 is on the road, will stay 26h and wants St Sr Mg Lr")
     },
   )
+}
+
+// The server begins at hour 10.
+fn wait_hours(count: Int) { wait(hour * count + 1s) }
+
+test "a decline can be tried, and then played, heard and tallied" {
+  with_server(() => {
+    wait_hours(4)
+    for player in ["ann", "bo"] { join(player) }
+    before = send("ann", "look")
+    trial = send("ann", "try decline 5")
+    expect trial.contains("Hauls: 10 of 12.") and not trial.contains("Truck 5")
+    expect trial.ends_with("  truck 6      {".".repeat(20)}{"#".repeat(20)}> Sg Lg Lg")
+    expect send("ann", "look") == before
+
+    reply = send("ann", "decline 5")
+    expect reply.starts_with("Declined truck 5.\nHour 14. Hauls: 10 of 12.")
+    expect reply.ends_with("""
+        Truck 3 leaves in 17h and wants Sg Mt Lt Lt
+        Truck 4 is on the road, will stay 28h and wants Mg Lg Lr Lr
+        Truck 6 is on the road, will stay 23h and wants Sg Lg Lg
+      """)
+    expect listen("bo") == "* ann: Declined truck 5.\n"
+    expect send("ann", "tally")
+      .starts_with("Orders: 0 filled, 0 missed, 1 declined, 3 open, 2 on the road.\n")
+
+    wait(hour)
+    expect listen("bo")
+      .ends_with("* Truck 7 is on the road, will stay 26h and wants St Sr Mg Lr.\n")
+  })
+}
+
+test "when two players decline the same truck at once, the crew pays once" {
+  with_server(() => {
+    wait_hours(4)
+    for player in ["ann", "bo"] { join(player) }
+    replies =
+      simulate(only: [], () => tasks.map(["ann", "bo"], player => send(player, "decline 5")))
+    expect replies.count(reply => reply.starts_with("Declined truck 5.")) == 1
+    expect replies.has("No: can't decline 5, as truck 5 isn't on the road. Nothing moved.")
+    expect send("ann", "look").contains("Hauls: 10 of 12.")
+  })
 }

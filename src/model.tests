@@ -21,6 +21,8 @@ type Model {
   lorries: List<Lorry> = [],
   road: List<Queued> = [],
   joined: Int = 0,
+  declined: List<Int> = [],
+  departed: List<Int> = [],  // the trucks that were filled or missed
   field: Int = 0,
   route: Int = 3,
   hauls: Int = 12,
@@ -63,6 +65,7 @@ fn Model.pass_hour(edit self, arrived: Arrivals) {
 
   hour = @hour
   @outcomes.add("M".repeat(@lorries.count(lorry => lorry.leaves_at == hour)))
+  @departed.append(@lorries.filter(lorry => lorry.leaves_at == hour).map(lorry => lorry.number))
   @lorries.retain(lorry => lorry.leaves_at != hour)
   if arrived.order is some(order) and @road.size < 3 {
     wants = order.wanted.map(kind => (kind.size, Int(kind.ripeness)))
@@ -85,6 +88,12 @@ fn Model.play(edit self, move: Move) -> Bool {
     :feed => return @haul(@field, main_line)
     :push => return @haul(main_line, @route)
     :pull => return @route != shed and @haul(@route, main_line)
+    :decline(number) => {
+      if @hauls < 2 or not @road.any(queued => queued.number == number) { return false }
+      @road.retain(queued => queued.number != number)
+      @declined.push(number)
+      @hauls -= 2
+    }
   }
 
   true
@@ -150,7 +159,7 @@ fn Model.pack(edit self, fruit: Fruit) -> Bool {
     _ = @lorries[at].wants.remove(want)
     @packed.push(fruit.id)
     if @lorries[at].wants.is_empty() {
-      _ = @lorries.remove(at)
+      @departed.push(@lorries.remove(at).number)
       @outcomes.add("F")
     }
 
@@ -190,6 +199,7 @@ fn expect_same(yard: Yard, model: Model) {
   expect (yard.hauls, yard.picked, yard.spoiled) == (model.hauls, model.picked, model.spoiled.size)
   expect (yard.shed.packed, yard.shed.filled, yard.shed.missed)
     == (model.packed.size, model.filled(), model.missed())
+  expect yard.shed.declined == model.declined.size
   expect (yard.hour, Int(yard.field), 3 + Int(yard.route)) == (model.hour, model.field, model.route)
 
   streaks = model.streaks()
@@ -229,8 +239,10 @@ fn expect_road_forecast_comes_true(game: Game, take model: Model) {
   }
 }
 
-// Couplings are mostly of bunches that share a cable.
+// Couplings are mostly of bunches that share a cable, and declines of the latest trucks.
 fn random_move(edit rng: random.Rng, model: Model) -> Move {
+  if rng.below(40) == 0 { return :decline(max(model.joined + 1 - rng.below(7), 0)) }
+
   line = model.lines[rng.below(6)]
   tags = line.map(fruit => Tag(fruit.id % 99 + 1)) + [Tag(rng.between(1, 99))]
   match rng.below(10) {
@@ -296,6 +308,11 @@ fn play_against_model(seed: Int, hours: Int) -> Model {
   // Every bunch picked is hanging, packed or spoiled, and only one of those.
   fates = model.hanging().map(fruit => fruit.id) + model.packed + model.spoiled
   expect fates.sorted() == List.filled_by(model.picked, id => Int(id))
+
+  // Every truck is on the road, at a dock, gone from one or declined, and only one of those.
+  present = model.road.map(queued => queued.number) + model.lorries.map(lorry => lorry.number)
+  expect (present + model.departed + model.declined).sorted()
+    == List.filled_by(game.yard.shed.orders, at => at + 1)
   model
 }
 
@@ -304,6 +321,7 @@ test "short games agree with the model" (seed: Int) { _ = play_against_model(see
 test "long games agree with the model, as tags come round again and orders are filled" {
   model = play_against_model(each(1..4), hours: 600)
   expect model.picked > 200 and model.filled() > 5 and model.missed() > 5
+  expect model.declined.size > 5 and model.joined > 99
 }
 
 // Random crews seldom fill two orders in a row, so here each truck wants just what was picked.

@@ -10,6 +10,7 @@ pub type Move =
   | feed              // Hauls a train from the field line onto the main line.
   | push              // Hauls a train from the main line along its route.
   | pull              // Hauls a train from the spur back onto the main line.
+  | decline(Size)     // Sends the truck with this number off the road.
 
 pub type Event =
   | field_set(Field)
@@ -17,6 +18,7 @@ pub type Event =
   | coupled(train: List<Bunch>)
   | hauled(train: List<Bunch>, from: Line, to: Line)
   | delivered(packed: List<Packing>, turned_away: Bunch?)
+  | declined(number: Size)
 
 // `truck` is as it was once the bunch was on it.
 pub data Packing { bunch: Bunch, truck: Truck }
@@ -29,3 +31,5 @@ pub type Refusal =
   | different_cables
   | not_wanted(Bunch)
   | shed_is_one_way
+  | not_on_road(number: Size)
+  | too_few_hauls(needed: Size, left: Size)

@@ -63,6 +63,7 @@ fn parse_phrase(phrase: Str) -> List<Move>? {
     ["feed", name] => [:set_field(try Field.from_name(name)), :feed]
     ["push", name] => [:set_route(try Route.from_name(name)), :push]
     ["pull", name] => [:set_route(try Route.from_name(name)), :pull]
+    ["decline", word] => [:decline(try Size.of(try word.parse_digits(10)))]
     else => none
   }
 }
@@ -73,6 +74,9 @@ expect parse("couple 03 99; uncouple 7") == :play([:couple(3, 99), :couple(7, 7)
 expect parse(each("couple 1", "couple 0 1", "couple 1 100", "uncouple -1", "uncouple x")) is none
 expect parse("set west;feed ; PUSH B;") == :play([:set_field(:west), :feed, :set_route(:b), :push])
 expect parse(each(";", "set", "set d", "feed a", "push east", "push a b", "feed; look")) is none
+
+expect parse("decline 5; DECLINE 150") == :play([:decline(5), :decline(150)])
+expect parse(each("decline", "decline x", "decline -1", "decline 4 5")) is none
 
 expect parse(" try feed; push") == :rehearse([:feed, :push])
 expect parse(each("try", "try try feed", "try look")) is none

@@ -5,7 +5,7 @@ import ./bunch { Bunch, Kind }
 import ./cable { is_linked, lasting, left_train, right_train }
 import ./layout { Line }
 import ./moves { Event, Move, Packing, Refusal }
-import ./shed { is_hour_at_shed, is_packed, is_served, loaded }
+import ./shed { is_declined, is_hour_at_shed, is_packed, is_served, loaded }
 import ./yard { Yard }
 
 // ## Moves
@@ -25,7 +25,12 @@ pub spec fn is_legal(yard: Yard, move: Move) -> Bool {
       none => can_deliver(yard)
     }
     :pull => yard.route.spur is some(spur) and can_haul(yard, left_train(yard.bunches(spur)), :main)
+    :decline(number) => is_on_road(yard, number) and yard.hauls >= 2
   }
+}
+
+spec fn is_on_road(yard: Yard, number: Int) -> Bool {
+  yard.shed.road.any(truck => truck.number == number)
 }
 
 spec fn can_haul(yard: Yard, train_size: Int, to: Line) -> Bool {
@@ -59,6 +64,11 @@ pub spec fn is_reason(yard: Yard, move: Move, reason: Refusal) -> Bool {
     :pull => match yard.route.spur {
       some(spur) => stops_haul(yard, spur, left_train(yard.bunches(spur)), :main, reason)
       none => reason is :shed_is_one_way
+    }
+    :decline(number) => if is_on_road(yard, number) {
+      reason is :too_few_hauls(2, left) and left == yard.hauls and left < 2
+    } else {
+      reason == :not_on_road(number)
     }
   }
 }
@@ -94,18 +104,32 @@ pub spec fn is_move(before: Yard, move: Move, event: Event, after: Yard) -> Bool
   opaque
   keeps_order(before, move, after)
     and is_last_in_first_out(before, move, event, after)
-    and ((move is :push and before.route is :shed) or identical(after.shed, before.shed))
+    and is_move_at_shed(before, move, after)
     and does_as_reported(before, move, event, after)
     and after.field == (if move is :set_field(field) { field } else { before.field })
     and after.route == (if move is :set_route(route) { route } else { before.route })
-    and after.hauls == before.hauls - (if move is :feed | :push | :pull { 1 } else { 0 })
+    and after.hauls == before.hauls - hauls_for(move)
     and (after.hour, after.picked, after.spoiled) == (before.hour, before.picked, before.spoiled)
+}
+
+table hauls_for(move: Move) -> Int {
+  :set_field(_) or :set_route(_) or :couple(_, _) => 0
+  :feed or :push or :pull                         => 1
+  :decline(_)                                     => 2
+}
+
+spec fn is_move_at_shed(before: Yard, move: Move, after: Yard) -> Bool {
+  match move {
+    :decline(number) => is_declined(before.shed, number, after.shed)
+    :push if before.route is :shed => is_delivered(before, after)
+    else => identical(after.shed, before.shed)
+  }
 }
 
 // **Order.** No move reorders the bunches on a cable.
 spec fn keeps_order(before: Yard, move: Move, after: Yard) -> Bool {
   match move {
-    :set_field(_) | :set_route(_) => after.cables == before.cables
+    :set_field(_) | :set_route(_) | :decline(_) => after.cables == before.cables
     :couple(_, _) => every line: Line {
       is_in_same_order(before.bunches(line), after.bunches(line))
     }
@@ -127,7 +151,7 @@ spec fn is_last_in_first_out(before: Yard, move: Move, event: Event, after: Yard
     :pull => event is :hauled(train, _, _)
       and train.size > 0
       and before.bunches(spur) == train + after.bunches(spur)
-    :set_field(_) | :set_route(_) | :couple(_, _) | :feed => true
+    :set_field(_) | :set_route(_) | :couple(_, _) | :feed | :decline(_) => true
   }
 }
 
@@ -179,6 +203,7 @@ spec fn does_as_reported(before: Yard, move: Move, event: Event, after: Yard) ->
       and event is :hauled(train, from, :main)
       and from == spur
       and train.size == left_train(before.bunches(spur))
+    :decline(number) => event == :declined(number)
   }
 }
 

@@ -15,12 +15,13 @@ pub type Shed {
   pub readonly orders: Size = 0,          // how many trucks have ever come
   pub readonly filled: Size = 0,
   pub readonly missed: Size = 0,
+  pub readonly declined: Size = 0,
   pub readonly streak: Size = 0,  // orders filled since the last one was missed
   pub readonly best_streak: Size = 0,
   pub readonly packed: Size = 0,  // bunches
 }
-  // Each order is on the road, open, filled or missed, and is counted once.
-  claim @orders == @road.size + @trucks.size + @filled + @missed
+  // Each order is on the road, open, filled, missed or declined, and is counted once.
+  claim @orders == @road.size + @trucks.size + @filled + @missed + @declined
   claim @trucks.size <= docks and @road.size <= road_capacity
 
   // A truck is only there while it has time left and wants something.
@@ -46,6 +47,24 @@ pub fn Shed.dock_next(edit self) -> Truck? {
   truck = @road.remove(0)
   @trucks.push(truck)
   truck
+}
+
+// Sends off the truck at this place on the road, and those behind it move up.
+pub fn Shed.decline(edit self, at: Size) {
+  require at < @road.size
+
+  _ = @road.remove(at)
+  @declined += 1
+}
+
+// What declining this truck does to the shed. It isn't a miss, and no other truck is touched.
+pub spec fn is_declined(before: Shed, number: Int, after: Shed) -> Bool {
+  at = before.road.find_where(truck => truck.number == number) else return false
+  after.road == before.road.without(at)
+    and after.declined == before.declined + 1
+    and after.trucks == before.trucks
+    and (after.filled, after.missed, after.packed) == (before.filled, before.missed, before.packed)
+    and (after.streak, after.best_streak) == (before.streak, before.best_streak)
 }
 
 // Returns the trucks whose time has run out, which leave short.
@@ -76,6 +95,7 @@ pub spec fn is_hour_at_shed(before: Shed, order: Order?, after: Shed) -> Bool {
     and after.streak == (if leaving > 0 { 0 } else { before.streak })
     and after.best_streak == before.best_streak
     and after.filled == before.filled
+    and after.declined == before.declined
     and after.packed == before.packed
 }
 
@@ -148,6 +168,7 @@ pub spec fn is_packed(before: Shed, bunches: [Bunch], after: Shed) -> Bool {
     and after.packed == before.packed + bunches.size
     and after.filled == before.filled + left_full
     and after.missed == before.missed
+    and after.declined == before.declined
     and after.streak == before.streak + left_full
     and after.best_streak
       == if left_full > 0 { max(before.best_streak, after.streak) } else { before.best_streak }

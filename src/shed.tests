@@ -65,3 +65,14 @@ test "an order is tallied with its last bunch, and a missed one ends the streak"
   _ = shed.pass_hour()
   expect (shed.filled, shed.missed, shed.streak, shed.best_streak) == (1, 1, 0, 1)
 }
+
+test "a decline isn't a miss, and leaves the streak alone" {
+  var shed = Shed.new()
+  shed.open_order([small_green], stay: 1)
+  _ = shed.receive(small_green_bunch)
+  for _ in 0..3 { _ = shed.join_road(Order { wanted: [large_ripe], stay: 1 }) }
+
+  shed.decline(1)
+  expect shed.road.map(truck => truck.number) == [2, 4]
+  expect (shed.declined, shed.missed, shed.streak) == (1, 0, 1)
+}

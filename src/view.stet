@@ -99,10 +99,11 @@ fn truck_row(truck: Truck, wait: Size) -> (Text, Text) {
 
 pub fn tally(yard: Yard) -> Text {
   shed = yard.shed
+  gone = "{shed.filled} filled, {shed.missed} missed, {shed.declined} declined"
   present = "{shed.trucks.size} open, {shed.road.size} on the road"
   fates = "{yard.hanging()} hanging + {shed.packed} packed + {yard.spoiled} spoiled"
   """
-    Orders: {shed.filled} filled, {shed.missed} missed, {present}.
+    Orders: {gone}, {present}.
     Filled in a row: {shed.streak}. The crew's best: {shed.best_streak}.
     Bunches: {yard.picked} picked = {fates}.
     """

@@ -71,7 +71,7 @@ test "the tally accounts for every order and bunch" {
   var game = game_in_play()
   _ = game.play([:set_route(:shed), :push])
   expect tally(game.yard) == """
-    Orders: 0 filled, 0 missed, 2 open, 0 on the road.
+    Orders: 0 filled, 0 missed, 0 declined, 2 open, 0 on the road.
     Filled in a row: 0. The crew's best: 0.
     Bunches: 10 picked = 9 hanging + 1 packed + 0 spoiled.
     """

@@ -17,6 +17,7 @@ pub const help: Str = """
     set east|west|a|b|c|shed   set a switch, for a plain feed, push or pull
     couple 7 9        make one train of bunches 7 through 9, shown as ==
     uncouple 7        free bunch 7 from its neighbors
+    decline 5         send truck 5 off the road, for two hauls; it isn't a miss
     feed; push b      play several moves together, or none if one is refused
     try feed; push b  see what they'd do, and how the bunches would then ripen
     look (l), forecast (f), tally, news on|off, help, quit
@@ -44,6 +45,7 @@ fn sentence(event: Event) -> Text {
 
       lines.join("\n")
     }
+    :declined(number) => "Declined truck {number}."
   }
 }
 
@@ -60,11 +62,11 @@ fn packing(packed: Packing) -> Text {
 
 fn labels(train: [Bunch]) -> Text { train.map(bunch => label(bunch)).join(" ") }
 
-// Tells the rest of the crew what a player hauled, or else just their last move. Other moves are
-// free, so a line full of them would flood everyone's screen.
+// Tells the rest of the crew what a player hauled or declined, or else just their last move. Other
+// moves are free, so a line full of them would flood everyone's screen.
 pub fn crew_news(name: Str, happened: [Event]) -> Text {
-  hauls = happened.filter(event => event is :hauled(_, _, _) | :delivered(_, _))
-  events(if hauls.is_empty() { happened.last_items(1) } else { hauls })
+  paid = happened.filter(event => event is :hauled(_, _, _) | :delivered(_, _) | :declined(_))
+  events(if paid.is_empty() { happened.last_items(1) } else { paid })
     .lines()
     .map(line => "{name}: {line}")
     .join("\n")
@@ -101,6 +103,7 @@ fn command(move: Move) -> Text {
     :feed => "feed"
     :push => "push"
     :pull => "pull"
+    :decline(number) => "decline {number}"
   }
 }
 
@@ -114,5 +117,7 @@ fn reason(refusal: Refusal) -> Text {
     :empty(line) => "{line.title} is empty"
     :no_room(line, 0, _) => "{line.title} is full"
     :no_room(line, room, needed) => "{line.title} has room for {room} and the train has {needed}"
+    :not_on_road(number) => "truck {number} isn't on the road"
+    :too_few_hauls(needed, left) => "that takes {needed} hauls and the crew has {left}"
   }
 }

@@ -104,3 +104,27 @@ test "when one truck joins and another docks, the news tells of both, in that or
     Truck 4 is here for 21h and wants Sg.
     """
 }
+
+fn game_with_full_road() -> Game {
+  var game = Game.new(1)
+  for _ in 10..14 { _ = game.pass_hour() }
+  game
+}
+
+test "a decline is refused first for a truck that isn't on the road, and then for want of hauls" {
+  var game = game_with_full_road()
+  _ = game.answer("feed east; push a; pull; push; pull; push; pull; push; pull; push; pull")
+  expect game.answer("decline 4")
+    == "No: can't decline 4, as that takes 2 hauls and the crew has 1. Nothing moved."
+
+  number = each(0, 1, 7, 104, 150)
+  expect game.answer("decline {number}")
+    == "No: can't decline {number}, as truck {number} isn't on the road. Nothing moved."
+}
+
+test "a truck past 99 is declined by its whole number, even with the last two hauls" {
+  var game = Game.new(1)
+  while game.yard.shed.orders < 150 { _ = game.pass_hour() }
+  _ = game.answer("feed east; push a;{"pull; push;".repeat(4)}")
+  expect game.answer("decline 150") == "Declined truck 150." and game.yard.hauls == 0
+}

@@ -11,6 +11,7 @@ import ./shed { is_packed, Shed, Truck }
 // The winch is what makes the puzzle: the whole crew shares its hauls.
 pub const hauls_per_hour = 2
 pub const max_hauls = 12
+const hauls_to_decline = 2
 
 type Hauls = Int where 0 <= it <= max_hauls
 
@@ -85,7 +86,17 @@ pub fn Yard.play(edit self, move: Move) -> Event fails Refusal {
     :feed => @haul_right(@field.line, :main)
     :push => if @route.spur is some(spur) { @haul_right(:main, spur) } else { @deliver() }
     :pull => @haul_left(@route.spur else fail Refusal.shed_is_one_way, :main)
+    :decline(number) => @decline(number)
   }
+}
+
+fn Yard.decline(edit self, number: Size) -> Event fails Refusal {
+  at = @shed.road.find_where(truck => truck.number == number) else fail Refusal.not_on_road(number)
+  if @hauls < hauls_to_decline { fail Refusal.too_few_hauls(hauls_to_decline, @hauls) }
+
+  @shed.decline(at)
+  @hauls -= hauls_to_decline
+  :declined(number)
 }
 
 fn Yard.couple(edit self, one: Tag, other: Tag) -> Event fails Refusal {
