@@ -35,11 +35,13 @@ pub fn outlooks(game: Game) -> List<Outlook> {
 
 fn Outlook.has_ended(self) -> Bool { @hours.last() == Ripeness.spoiled }
 
-// This truck is on the road, and docks `hours` from now.
-pub data Wait { truck: Truck, hours: Size }
+// This truck is on the road, and docks `hours` from now. That's none if the gate is shut.
+pub data Wait { truck: Truck, hours: Size? }
 
 // Lists the trucks on the road, in order. Any that join later are behind them, and don't matter.
 pub fn waits(shed: Shed) -> List<Wait> {
+  if shed.gate is :shut { return shed.road.map(truck => Wait { truck, hours: none }) }
+
   var future = copy shed, found = List<Wait>(), hours = 0
   while not future.road.is_empty() {
     hours += 1

@@ -69,3 +69,18 @@ test "a simple crew fills most orders but not all, and far fewer without the spu
   expect 60 <= percent_filled(seed, [:a, :b, :c]) <= 85
   expect percent_filled(seed, []) <= 40
 }
+
+test "a crew that shuts the gate and fills the docked trucks can stop, and keep its streak" {
+  var game = Game.new(1)
+  while game.yard.shed.streak == 0 or not game.yard.shed.trucks.is_empty() {
+    expect game.yard.hour < 1_000
+    while cheapest_delivery(game.yard, [:a, :b, :c]) is some(next) { game.yard = next }
+    _ = game.play([:set_gate(if game.yard.shed.streak > 0 { :shut } else { :open })])
+    _ = game.pass_hour()
+  }
+
+  // This is eight real hours.
+  stopped = game.yard.shed
+  for _ in 0..1_440 { _ = game.pass_hour() }
+  expect (game.yard.shed.streak, game.yard.shed.missed) == (stopped.streak, stopped.missed)
+}

@@ -266,6 +266,8 @@ table Typed | text: Str {
   couple    | "couple 6 7; set c"
   push      | "push"
   decline   | "decline 4"
+  shut      | "gate shut"
+  open      | "gate open"
 }
 
 type Step = play(Typed) | rehearse(Typed) | hour | crash | power_cut
@@ -565,5 +567,60 @@ test "when two players decline the same truck at once, the crew pays once" {
     expect replies.count(reply => reply.starts_with("Declined truck 5.")) == 1
     expect replies.has("No: can't decline 5, as truck 5 isn't on the road. Nothing moved.")
     expect send("ann", "look").contains("Hauls: 10 of 12.")
+  })
+}
+
+test "a shut gate outlasts a crash, and once it's opened the trucks dock one an hour" {
+  with_server(() => {
+    join("ann")
+    expect send("ann", "gate shut").starts_with("Shut the gate.\nHour 10. Hauls: 12 of 12.")
+    kill()
+    start([])
+    for _ in 10..100 { wait(hour) }
+    wait(1s)
+
+    join("bo")
+    tally = send("bo", "tally")
+    expect tally.starts_with("Orders: 0 filled, 2 missed, 0 declined, 0 open, 3 on the road.\n")
+    expect tally.contains("Bunches: 42 picked")
+
+    reply = send("bo", "gate open")
+    expect reply.starts_with("Opened the gate.\nHour 100.") and reply.contains("--[ 0 trucks ]\n")
+    for (number, stay) in [(3, 20), (4, 28), (5, 25)] {
+      wait(hour)
+      heard = listen("bo")
+      expect heard.starts_with("* Hour {98 + number}.") and heard.count("is here") == 1
+      expect heard.contains("* Truck {number} is here for {stay}h")
+    }
+  })
+}
+
+test "the crew hears once of a gate that was left changed, after any hauls and declines" {
+  with_server(() => {
+    wait_hours(4)
+    for player in ["ann", "bo"] { join(player) }
+    _ = send("ann", "gate shut; feed east; gate open; decline 6; gate shut")
+    expect listen("bo") == """
+      * ann: Hauled 02Lt from east to main.
+      * ann: Declined truck 6.
+      * ann: Shut the gate.\n
+      """
+
+    _ = send("ann", "gate open; feed west; gate shut")
+    expect listen("bo") == "* ann: Hauled 01Mt from west to main.\n"
+  })
+}
+
+test "a line of free moves is heard as its last, and then the gate if that's still news" {
+  (typed, heard) = each(
+    ("set b; gate shut", "* ann: Shut the gate.\n"),
+    ("gate shut; set b", "* ann: Set the yard switch to spur b.\n* ann: Shut the gate.\n"),
+    ("gate shut; gate open; set b", "* ann: Set the yard switch to spur b.\n"),
+    ("gate open", "* ann: Opened the gate.\n"),
+  )
+  with_server(() => {
+    for player in ["ann", "bo"] { join(player) }
+    _ = send("ann", typed)
+    expect listen("bo") == heard
   })
 }

@@ -20,6 +20,7 @@ type Model {
   couplings: List<(Int, Int)> = [],
   lorries: List<Lorry> = [],
   road: List<Queued> = [],
+  is_gate_open: Bool = true,
   joined: Int = 0,
   declined: List<Int> = [],
   departed: List<Int> = [],  // the trucks that were filled or missed
@@ -73,7 +74,7 @@ fn Model.pass_hour(edit self, arrived: Arrivals) {
     @road.push(Queued { number: @joined, stay: order.stay, wants })
   }
 
-  if @lorries.size < 3 and @road.size > 0 {
+  if @is_gate_open and @lorries.size < 3 and @road.size > 0 {
     next = @road.remove(0)
     @lorries.push(Lorry { number: next.number, leaves_at: hour + next.stay, wants: next.wants })
   }
@@ -94,6 +95,7 @@ fn Model.play(edit self, move: Move) -> Bool {
       @declined.push(number)
       @hauls -= 2
     }
+    :set_gate(gate) => @is_gate_open = gate is :open
   }
 
   true
@@ -200,6 +202,7 @@ fn expect_same(yard: Yard, model: Model) {
   expect (yard.shed.packed, yard.shed.filled, yard.shed.missed)
     == (model.packed.size, model.filled(), model.missed())
   expect yard.shed.declined == model.declined.size
+  expect (yard.shed.gate is :open) == model.is_gate_open
   expect (yard.hour, Int(yard.field), 3 + Int(yard.route)) == (model.hour, model.field, model.route)
 
   streaks = model.streaks()
@@ -232,7 +235,8 @@ fn expect_road_forecast_comes_true(game: Game, take model: Model) {
   for ahead in 0..=63 {
     for wait in waits {
       is_docked = model.lorries.any(lorry => lorry.number == wait.truck.number)
-      expect is_docked == (wait.hours <= ahead < wait.hours + wait.truck.hours_left)
+      expect is_docked
+        == (wait.hours is some(hours) and hours <= ahead < hours + wait.truck.hours_left)
     }
 
     model.pass_hour(arrivals.draw(game.seed, model.hour))
@@ -242,6 +246,9 @@ fn expect_road_forecast_comes_true(game: Game, take model: Model) {
 // Couplings are mostly of bunches that share a cable, and declines of the latest trucks.
 fn random_move(edit rng: random.Rng, model: Model) -> Move {
   if rng.below(40) == 0 { return :decline(max(model.joined + 1 - rng.below(7), 0)) }
+  if rng.below(40) == 0 {
+    return :set_gate(if rng.below(3) == 0 { :shut } else { :open })
+  }
 
   line = model.lines[rng.below(6)]
   tags = line.map(fruit => Tag(fruit.id % 99 + 1)) + [Tag(rng.between(1, 99))]

@@ -1,7 +1,7 @@
 // What players can do to the yard, what comes of it, and why it may be refused.
 import ./bunch { Bunch, Tag }
 import ./layout { Field, Line, Route }
-import ./shed { Truck }
+import ./shed { Gate, Truck }
 
 pub type Move =
   | set_field(Field)  // Chooses the field line that feeds the main line.
@@ -11,6 +11,7 @@ pub type Move =
   | push              // Hauls a train from the main line along its route.
   | pull              // Hauls a train from the spur back onto the main line.
   | decline(Size)     // Sends the truck with this number off the road.
+  | set_gate(Gate)    // Chooses whether trucks can dock.
 
 pub type Event =
   | field_set(Field)
@@ -19,6 +20,7 @@ pub type Event =
   | hauled(train: List<Bunch>, from: Line, to: Line)
   | delivered(packed: List<Packing>, turned_away: Bunch?)
   | declined(number: Size)
+  | gate_set(Gate)
 
 // `truck` is as it was once the bunch was on it.
 pub data Packing { bunch: Bunch, truck: Truck }

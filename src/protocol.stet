@@ -2,6 +2,7 @@
 import ./bunch { Tag }
 import ./layout { Field, Route }
 import ./moves { Move }
+import ./shed { Gate }
 
 const max_name_size = 16
 
@@ -64,6 +65,7 @@ fn parse_phrase(phrase: Str) -> List<Move>? {
     ["push", name] => [:set_route(try Route.from_name(name)), :push]
     ["pull", name] => [:set_route(try Route.from_name(name)), :pull]
     ["decline", word] => [:decline(try Size.of(try word.parse_digits(10)))]
+    ["gate", name] => [:set_gate(try Gate.from_name(name))]
     else => none
   }
 }
@@ -77,6 +79,9 @@ expect parse(each(";", "set", "set d", "feed a", "push east", "push a b", "feed;
 
 expect parse("decline 5; DECLINE 150") == :play([:decline(5), :decline(150)])
 expect parse(each("decline", "decline x", "decline -1", "decline 4 5")) is none
+
+expect parse("gate shut; Gate OPEN") == :play([:set_gate(:shut), :set_gate(:open)])
+expect parse(each("gate", "gate up", "gate shut open")) is none
 
 expect parse(" try feed; push") == :rehearse([:feed, :push])
 expect parse(each("try", "try try feed", "try look")) is none

@@ -5,7 +5,7 @@ import ./bunch { Bunch, Kind }
 import ./cable { is_linked, lasting, left_train, right_train }
 import ./layout { Line }
 import ./moves { Event, Move, Packing, Refusal }
-import ./shed { is_declined, is_hour_at_shed, is_packed, is_served, loaded }
+import ./shed { is_declined, is_gate_set, is_hour_at_shed, is_packed, is_served, loaded }
 import ./yard { Yard }
 
 // ## Moves
@@ -14,7 +14,7 @@ import ./yard { Yard }
 pub spec fn is_legal(yard: Yard, move: Move) -> Bool {
   opaque
   match move {
-    :set_field(_) | :set_route(_) => true
+    :set_field(_) | :set_route(_) | :set_gate(_) => true
     :couple(one, other) => any line: Line {
       position(yard.bunches(line), one) is not none
         and position(yard.bunches(line), other) is not none
@@ -49,7 +49,7 @@ spec fn is_wanted(yard: Yard, bunch: Bunch) -> Bool {
 pub spec fn is_reason(yard: Yard, move: Move, reason: Refusal) -> Bool {
   opaque
   match move {
-    :set_field(_) | :set_route(_) => false
+    :set_field(_) | :set_route(_) | :set_gate(_) => false
     :couple(one, other) => if reason is :no_such_bunch(tag) {
       (tag == one or tag == other) and not has_tag(yard, tag)
     } else {
@@ -108,19 +108,21 @@ pub spec fn is_move(before: Yard, move: Move, event: Event, after: Yard) -> Bool
     and does_as_reported(before, move, event, after)
     and after.field == (if move is :set_field(field) { field } else { before.field })
     and after.route == (if move is :set_route(route) { route } else { before.route })
+    and after.shed.gate == (if move is :set_gate(gate) { gate } else { before.shed.gate })
     and after.hauls == before.hauls - hauls_for(move)
     and (after.hour, after.picked, after.spoiled) == (before.hour, before.picked, before.spoiled)
 }
 
 table hauls_for(move: Move) -> Int {
-  :set_field(_) or :set_route(_) or :couple(_, _) => 0
-  :feed or :push or :pull                         => 1
-  :decline(_)                                     => 2
+  :set_field(_) or :set_route(_) or :set_gate(_) or :couple(_, _) => 0
+  :feed or :push or :pull => 1
+  :decline(_)             => 2
 }
 
 spec fn is_move_at_shed(before: Yard, move: Move, after: Yard) -> Bool {
   match move {
     :decline(number) => is_declined(before.shed, number, after.shed)
+    :set_gate(gate) => is_gate_set(before.shed, gate, after.shed)
     :push if before.route is :shed => is_delivered(before, after)
     else => identical(after.shed, before.shed)
   }
@@ -129,7 +131,7 @@ spec fn is_move_at_shed(before: Yard, move: Move, after: Yard) -> Bool {
 // **Order.** No move reorders the bunches on a cable.
 spec fn keeps_order(before: Yard, move: Move, after: Yard) -> Bool {
   match move {
-    :set_field(_) | :set_route(_) | :decline(_) => after.cables == before.cables
+    :set_field(_) | :set_route(_) | :decline(_) | :set_gate(_) => after.cables == before.cables
     :couple(_, _) => every line: Line {
       is_in_same_order(before.bunches(line), after.bunches(line))
     }
@@ -151,7 +153,7 @@ spec fn is_last_in_first_out(before: Yard, move: Move, event: Event, after: Yard
     :pull => event is :hauled(train, _, _)
       and train.size > 0
       and before.bunches(spur) == train + after.bunches(spur)
-    :set_field(_) | :set_route(_) | :couple(_, _) | :feed | :decline(_) => true
+    :set_field(_) | :set_route(_) | :couple(_, _) | :feed | :decline(_) | :set_gate(_) => true
   }
 }
 
@@ -204,6 +206,7 @@ spec fn does_as_reported(before: Yard, move: Move, event: Event, after: Yard) ->
       and from == spur
       and train.size == left_train(before.bunches(spur))
     :decline(number) => event == :declined(number)
+    :set_gate(gate) => event == :gate_set(gate)
   }
 }
 
@@ -295,7 +298,8 @@ pub spec fn is_hour(before: Yard, arrived: Arrivals, after: Yard) -> Bool {
     }
     and after.hour == before.hour + 1
     and after.hauls == min(before.hauls + 2, 12)
-    and (after.field, after.route) == (before.field, before.route)
+    and (after.field, after.route, after.shed.gate)
+      == (before.field, before.route, before.shed.gate)
     and after.picked
       == before.picked + Line.all.sum(line => newly_hung(before, arrived.pick, line).size)
 }

@@ -9,10 +9,14 @@ const road_capacity = 3
 // `wanted` is what's still open of its order. On the road, `hours_left` is the whole of its stay.
 pub data Truck { number: Size, hours_left: Size, wanted: List<Kind> }
 
+// It stands between the road and the docks.
+pub type Gate = open | shut
+
 pub type Shed {
   pub readonly trucks: List<Truck> = [],  // at the docks, in the order that they came
   pub readonly road: List<Truck> = [],    // waiting for a dock, with the next one first
-  pub readonly orders: Size = 0,          // how many trucks have ever come
+  pub readonly gate: Gate = :open,
+  pub readonly orders: Size = 0,  // how many trucks have ever come
   pub readonly filled: Size = 0,
   pub readonly missed: Size = 0,
   pub readonly declined: Size = 0,
@@ -43,10 +47,16 @@ pub fn Shed.join_road(edit self, order: Order) -> Truck? {
 
 // Docks the first truck on the road if it can, and returns it.
 pub fn Shed.dock_next(edit self) -> Truck? {
-  if @road.is_empty() or @trucks.size >= docks { return none }
+  if @gate is :shut or @road.is_empty() or @trucks.size >= docks { return none }
   truck = @road.remove(0)
   @trucks.push(truck)
   truck
+}
+
+pub fn Shed.set_gate(edit self, gate: Gate) { @gate = gate }
+
+pub spec fn is_gate_set(before: Shed, gate: Gate, after: Shed) -> Bool {
+  identical(after, Shed { ..before, gate })
 }
 
 // Sends off the truck at this place on the road, and those behind it move up.
@@ -100,14 +110,15 @@ pub spec fn is_hour_at_shed(before: Shed, order: Order?, after: Shed) -> Bool {
 }
 
 // **The road.** The order's truck joins at the back if there's room. Then the first one docks, just
-// as it was, if there's a dock for it. No other truck comes, goes or changes.
+// as it was, if the gate is open and there's a dock for it. No other truck comes or changes.
 spec fn is_road_moved(before: Shed, order: Order?, docks_in_use: Int, after: Shed) -> Bool {
   docked = after.trucks[docks_in_use.clamp(0, after.trucks.size)..]
   line = docked + after.road
   line.size >= before.road.size
     and line[..before.road.size] == before.road
     and is_joined(order, before.road.size, before.orders + 1, line[before.road.size..])
-    and docked.size == if line.size > 0 and docks_in_use < 3 { 1 } else { 0 }
+    and docked.size
+      == if before.gate is :open and line.size > 0 and docks_in_use < 3 { 1 } else { 0 }
 }
 
 spec fn is_joined(order: Order?, waiting: Int, number: Int, came: [Truck]) -> Bool {

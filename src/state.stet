@@ -75,8 +75,10 @@ pub fn play(name: Str, line: [Move]) -> Played {
         and identical(result.yard, now.yard)
     }
 
+    gate_before = state.game().yard.shed.gate
     events = state.game().play(line)
-    news_number = state.news.post(wording.crew_news(name, events))
+    news = wording.crew_news(name, events, gate_before, state.game().yard.shed.gate)
+    news_number = state.news.post(news)
     Played { events, yard: state.game().yard, news_number }
   })
 }

@@ -3,7 +3,7 @@
 import ./bunch { Bunch, Kind }
 import ./forecast { Outlook, Wait }
 import ./layout { Field, Line, Route }
-import ./shed { Truck }
+import ./shed { Shed, Truck }
 import ./yard { max_hauls, Yard }
 
 const max_strip_hours = 40
@@ -32,7 +32,7 @@ pub fn look(yard: Yard) -> Text {
 
     rows.push(match route.spur {
       some(spur) => row(spur.title, "{entry}{draw_cable(yard, spur)}]")
-      none => row("shed", "{entry}--[ {yard.shed.trucks.size.with_noun("truck", "trucks")} ]")
+      none => row("shed", "{entry}{draw_shed(yard.shed)}")
     })
   }
 
@@ -66,6 +66,11 @@ fn draw_cable(yard: Yard, line: Line) -> Text {
   drawing
 }
 
+fn draw_shed(shed: Shed) -> Text {
+  gate = if shed.gate is :shut { " gate shut" } else { "" }
+  "--[ {shed.trucks.size.with_noun("truck", "trucks")} ]{gate}"
+}
+
 pub fn label(bunch: Bunch) -> Text { "{bunch.tag().zero_pad(2)}{code(bunch.kind())}" }
 
 pub fn kinds(wanted: [Kind]) -> Text { wanted.map(kind => code(kind)).join(" ") }
@@ -81,7 +86,11 @@ pub fn forecast(trucks: [Truck], waits: [Wait], outlooks: [Outlook]) -> Text {
   }
 
   for truck in trucks { rows.push(truck_row(truck, wait: 0)) }
-  for wait in waits { rows.push(truck_row(wait.truck, wait.hours)) }
+
+  // A truck behind a shut gate waits for as long as a strip can show.
+  for wait in waits {
+    rows.push(truck_row(wait.truck, wait.hours else max_strip_hours))
+  }
 
   var width = 12
   for (title, _) in rows { width = max(width, title.size) }

@@ -67,6 +67,21 @@ test "a strip of 40 hours is whole, and one of 41 is cut" {
   expect forecast_of(game_at(18)).contains("truck 4      {".".repeat(13)}{"#".repeat(27)}> Mg")
 }
 
+test "a shut gate shows on the map, and the forecast has no truck dock through it" {
+  var game = Game.new(1)
+  _ = game.play([:set_gate(:shut)])
+  for _ in 10..13 { _ = game.pass_hour() }
+  expect look(game.yard).contains("\n  shed     --[ 2 trucks ] gate shut\n")
+
+  strip = "{".".repeat(40)}>"
+  expect forecast_of(game).ends_with("""
+      truck 2      ######################## Mg Mr Lr
+      truck 3      {strip} Sg Mt Lt Lt
+      truck 4      {strip} Mg Lg Lr Lr
+      truck 5      {strip} Mg Mr Lt
+    """)
+}
+
 test "the tally accounts for every order and bunch" {
   var game = game_in_play()
   _ = game.play([:set_route(:shed), :push])
@@ -93,7 +108,7 @@ test "whatever the trucks' numbers, each column of the forecast is one hour in e
   trucks = docked.map(((number, hours_left)) => Truck { number, hours_left, wanted })
   road = waiting.map(((number, hours_left, hours)) => Wait {
     truck: Truck { number, hours_left, wanted },
-    hours,
+    hours: Size(hours),
   })
 
   bunches = outlooks(Game.new(seed))

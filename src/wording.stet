@@ -2,6 +2,7 @@
 import ./bunch { Bunch }
 import ./game { Refused }
 import ./moves { Event, Move, Packing, Refusal }
+import ./shed { Gate }
 import ./view { kinds, label, on_road }
 import ./yard { Happening, Yard }
 
@@ -18,10 +19,14 @@ pub const help: Str = """
     couple 7 9        make one train of bunches 7 through 9, shown as ==
     uncouple 7        free bunch 7 from its neighbors
     decline 5         send truck 5 off the road, for two hauls; it isn't a miss
+    gate shut|open    shut or open the gate, for free; no truck docks while shut
     feed; push b      play several moves together, or none if one is refused
     try feed; push b  see what they'd do, and how the bunches would then ripen
     look (l), forecast (f), tally, news on|off, help, quit
   A train of any length takes one haul, and the crew gets two more each hour.
+  Up to three trucks wait in line on the road, and one docks each hour if a dock
+  is free. Only then is its order open, and its stay starts. To stop without
+  losing your streak, shut the gate and fill the trucks that are still docked.
   """
 
 // A haul says where it went, so the switches are mentioned only if nothing else happened.
@@ -46,6 +51,8 @@ fn sentence(event: Event) -> Text {
       lines.join("\n")
     }
     :declined(number) => "Declined truck {number}."
+    :gate_set(:shut) => "Shut the gate."
+    :gate_set(:open) => "Opened the gate."
   }
 }
 
@@ -62,14 +69,16 @@ fn packing(packed: Packing) -> Text {
 
 fn labels(train: [Bunch]) -> Text { train.map(bunch => label(bunch)).join(" ") }
 
-// Tells the rest of the crew what a player hauled or declined, or else just their last move. Other
-// moves are free, so a line full of them would flood everyone's screen.
-pub fn crew_news(name: Str, happened: [Event]) -> Text {
-  paid = happened.filter(event => event is :hauled(_, _, _) | :delivered(_, _) | :declined(_))
-  events(if paid.is_empty() { happened.last_items(1) } else { paid })
-    .lines()
-    .map(line => "{name}: {line}")
-    .join("\n")
+// Tells the rest of the crew what a player hauled or declined, or else just their last move, and
+// then of the gate if they left it changed. Other moves are free, so a line full of them would
+// flood everyone's screen.
+pub fn crew_news(name: Str, happened: [Event], gate_before: Gate, gate_after: Gate) -> Text {
+  var told = happened.filter(event => event is :hauled(_, _, _) | :delivered(_, _) | :declined(_))
+  if told.is_empty() { told.extend(happened.last_items(1)) }
+  if gate_after != gate_before { told.push_unique(:gate_set(gate_after)) }
+
+  sentences = told.map(event => sentence(event)).join("\n")
+  sentences.lines().map(line => "{name}: {line}").join("\n")
 }
 
 pub fn hour_news(yard: Yard, happened: [Happening]) -> Text {
@@ -104,6 +113,7 @@ fn command(move: Move) -> Text {
     :push => "push"
     :pull => "pull"
     :decline(number) => "decline {number}"
+    :set_gate(gate) => "gate {gate.name}"
   }
 }
 

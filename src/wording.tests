@@ -34,6 +34,8 @@ test "a refusal names the move that's at fault, and says why" {
 
 test opening_answer {
   "set west; set shed"          => "Set the field switch to west.\nSet the yard switch to the shed."
+  "gate shut; gate shut"        => "Shut the gate.\nShut the gate."
+  "gate open"                   => "Opened the gate."
   "feed; push b; pull"          => """
     Hauled 02Lt from east to main.
     Hauled 02Lt from main to spur b.
@@ -128,3 +130,21 @@ test "a truck past 99 is declined by its whole number, even with the last two ha
   _ = game.answer("feed east; push a;{"pull; push;".repeat(4)}")
   expect game.answer("decline 150") == "Declined truck 150." and game.yard.hauls == 0
 }
+
+test "a refused line leaves the gate, the road and the hauls as they were" {
+  var game = game_with_full_road()
+  expect game.answer("gate shut; decline 4; decline 1")
+    == "No: can't decline 1, as truck 1 isn't on the road. Nothing moved."
+  expect game == game_with_full_road()
+}
+
+test "what only a truck on the road wants is refused at the shed" {
+  var game = Game.new(1)
+  _ = game.answer("gate shut")
+  for _ in 10..13 { _ = game.pass_hour() }
+  expect kinds(game.yard.shed.road[0].wanted).starts_with("Sg")
+  expect game.answer("feed west; push a; feed; push shed")
+    == "No: can't push, as no open order wants 06Sg. Nothing moved."
+}
+
+expect help.lines().all(line => 0 < line.size <= 80)

@@ -87,6 +87,10 @@ pub fn Yard.play(edit self, move: Move) -> Event fails Refusal {
     :push => if @route.spur is some(spur) { @haul_right(:main, spur) } else { @deliver() }
     :pull => @haul_left(@route.spur else fail Refusal.shed_is_one_way, :main)
     :decline(number) => @decline(number)
+    :set_gate(gate) => {
+      @shed.set_gate(gate)
+      :gate_set(gate)
+    }
   }
 }
 
