@@ -348,3 +348,49 @@ pub proof fn hours_bring_nothing_back(before: Yard, arrived: Arrivals, after: Ya
     }
   }
 }
+
+spec fn is_docked(yard: Yard, number: Int) -> Bool {
+  yard.shed.trucks.any(truck => truck.number == number)
+}
+
+// No move docks a truck, brings one back, or changes one on the road, so nothing is packed for it.
+// Only the truck that's named in a decline leaves the road.
+pub proof fn moves_leave_the_road_alone(before: Yard, move: Move, event: Event, after: Yard) {
+  require is_move(before, move, event, after)
+
+  claim every truck in after.shed.trucks { is_docked(before, truck.number) }
+  claim every truck in after.shed.road { before.shed.road.has(truck) }
+  claim every truck in before.shed.road {
+    after.shed.road.has(truck) == (move != :decline(truck.number))
+  }
+}
+
+// No hour drops a truck from the road, changes its wants or its stay, or brings back one that left.
+pub proof fn hours_keep_the_roads_promises(before: Yard, arrived: Arrivals, after: Yard) {
+  require is_hour(before, arrived, after)
+
+  claim every truck in before.shed.road {
+    after.shed.road.has(truck) or after.shed.trucks.has(truck)
+  }
+
+  claim every truck in after.shed.road {
+    before.shed.road.has(truck) or truck.number > before.shed.orders
+  }
+
+  claim every truck in after.shed.trucks {
+    is_docked(before, truck.number)
+      or before.shed.road.has(truck)
+      or truck.number > before.shed.orders
+  }
+}
+
+// No truck docks through a shut gate, so with the docks empty, no hour can end the streak.
+pub proof fn a_shut_gate_keeps_the_streak(before: Yard, arrived: Arrivals, after: Yard) {
+  require is_hour(before, arrived, after) and before.shed.gate is :shut
+
+  claim after.shed.gate is :shut
+  claim every truck in after.shed.trucks { is_docked(before, truck.number) }
+  claim if before.shed.trucks.is_empty() {
+    (after.shed.streak, after.shed.missed) == (before.shed.streak, before.shed.missed)
+  }
+}

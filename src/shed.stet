@@ -28,9 +28,25 @@ pub type Shed {
   claim @orders == @road.size + @trucks.size + @filled + @missed + @declined
   claim @trucks.size <= docks and @road.size <= road_capacity
 
+  // No truck is there twice, and none has passed another.
+  // allow(slow-guard): there are six trucks at most.
+  claim is_in_order(@trucks) and is_in_order(@road) and every docked in @trucks {
+    every waiting in @road { docked.number < waiting.number }
+  }
+
+  // So the next to come gets a number of its own.
+  claim @trucks.all(truck => truck.number <= @orders)
+    and @road.all(truck => truck.number <= @orders)
+
   // A truck is only there while it has time left and wants something.
   claim every truck in @trucks { truck.hours_left > 0 and truck.wanted.size > 0 }
   claim every truck in @road { truck.hours_left > 0 and truck.wanted.size > 0 }
+
+spec fn is_in_order(trucks: [Truck]) -> Bool {
+  every later in 0..trucks.size {
+    every earlier in 0..later { trucks[earlier].number < trucks[later].number }
+  }
+}
 
 pub Shed is store.Row
 
@@ -188,6 +204,7 @@ pub spec fn is_packed(before: Shed, bunches: [Bunch], after: Shed) -> Bool {
 // The trucks that are still there once these bunches are packed, with what they still want.
 pub spec fn loaded(trucks: [Truck], bunches: [Bunch]) -> [Truck] {
   claim result.size <= trucks.size
+  claim every truck in result { trucks.any(was => was.number == truck.number) }
 
   last_to_arrive = bunches.first() else return trucks
   with_one_packed(loaded(trucks, bunches[1..]), last_to_arrive.kind())
