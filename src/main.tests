@@ -624,3 +624,26 @@ test "a line of free moves is heard as its last, and then the gate if that's sti
     expect listen("bo") == heard
   })
 }
+
+test "the clock stops while the server is down, and a restart begins the saved hour afresh" {
+  with_server(() => {
+    wait(hour - 10s)
+    kill()
+    wait(hour * 3)
+    start([])
+    wait(hour - 10s)
+    join("ann")
+    expect send("ann", "look").starts_with("Hour 10.")
+    wait(10s)
+    expect send("ann", "look").starts_with("Hour 11.")
+  })
+}
+
+test "one connection's flood doesn't slow another" {
+  with_server(() => {
+    for player in ["ann", "bo"] { join(player) }
+    _ = write_bytes("ann", "tally\n".repeat(200), 1s)
+    reply = write_bytes_until("bo", "tally\n".repeat(40), 1s, _ => false)
+    expect reply.body.count("Bunches: ") == 40
+  })
+}

@@ -82,5 +82,14 @@ with server("--hour", "1ms") as process:
     picked, hanging, packed, spoiled = map(int, re.findall(r"\d+", ann.ask("tally"))[-4:])
     assert picked == hanging + packed + spoiled and spoiled > 50
 
+    # The longest line of gate moves leaves the gate shut, and the road then fills and stays put.
+    assert ann.ask(("gate open;gate shut;" * 51).ljust(1024)).count("the gate.") == 102
+    while not (tally := ann.ask("tally")).split("\n")[0].endswith("0 open, 3 on the road."):
+        assert time.monotonic() < deadline, "the docks never emptied"
+    road = re.findall(r"Truck (\d+) is on the road", ann.ask("look"))
+    assert ann.ask("forecast").count("." * 40 + ">") == 3
+    assert ann.ask("".join(f"decline {number};" for number in road)).count("Declined") == 3
+    assert ann.ask("tally").startswith(tally.split("0 declined")[0] + "3 declined, 0 open")
+
     process.terminate()
     assert process.wait(10) == 0
