@@ -9,7 +9,7 @@ A shunting puzzle that never stops. Pickers hang banana bunches on overhead cabl
 
 Connect with any line-by-line client, such as `nc 127.0.0.1 9000`, give a name, and type `help`.
 
-`--hour 20s` sets how long a plantation hour lasts, and `--seed N` decides what a new game brings. The game is saved in the folder that DATA names, or else in data/. There are no passwords, so anyone who can reach the port can play.
+`--hour 20s` sets how long a plantation hour lasts, and `--seed N` decides what a new game brings. The game is saved in the folder that DATA names, or else in data/. A game from before there was a road still opens, but once it's been played on, the older program can't read it. There are no passwords, so anyone who can reach the port can play.
 
 ## Playing
 
@@ -41,45 +41,51 @@ Bunches run from left to right, and `o` is room for one more. `02Lt` is bunch 2,
 | `set east`, `west`, `a`, `b`, `c` or `shed` | Sets a switch. A plain `feed`, `push` or `pull` follows the switches |
 | `couple 7 9` | Makes one train (`==`) of 7, 9 and those between, and parts it from the rest |
 | `uncouple 7` | Frees a bunch from both neighbors |
+| `decline 5` | Sends truck 5 off the road for good, for two hauls. It isn't a miss, and leaves the streak alone |
+| `gate shut`, `gate open` | Stops trucks from docking, or lets them dock again |
 | `feed; push b` | Plays several moves together, or none if one is refused |
 | `try feed; push b` | Shows the map and forecast that those moves would give |
 | `look`, `l` or an empty line | Shows the map |
-| `forecast` or `f` | Shows each bunch's ripeness hour by hour, and how long the trucks stay |
+| `forecast` or `f` | Shows each bunch's ripeness hour by hour, and when each truck waits (`.`) and stays (`#`), if nobody hauls, declines or works the gate. A `>` means that the strip goes on past 40 hours |
 | `tally` | Shows the crew's orders, its best streak and what became of the bunches |
 | `news on`, `news off`, `help`, `quit` | News is the lines that begin with `*`. Each reply ends with an empty line |
 
-- **Hauls.** A train of any length takes one haul, and needs room for all of it. The crew gets two hauls an hour, and can save up twelve. Switches and couplings are free.
+- **Hauls.** A train of any length takes one haul, and needs room for all of it. The crew gets two hauls an hour, and can save up twelve. Switches, couplings and the gate are free.
 - **Ripening.** A bunch is turning at age 12, ripe at 24, and spoiled at 36, when it's cut down. Each hour it ages by one, and by one more for each ripe bunch next to it on its cable, coupled or not.
 - **Picking.** Each hour the pickers bring a green bunch to one of the field lines, and hang it if there's room.
-- **The shed.** A train is unloaded from its head, until a bunch fits no open order. That one stays on main. A bunch goes on the truck that wants it and leaves soonest.
-- **Trucks.** One comes each hour if any of the three docks is free. It wants two to four bunches, and waits 20 to 30 hours. It leaves as soon as it's full. If it leaves short, the crew's streak ends.
+- **The shed.** A train is unloaded from its head, until a bunch fits no open order, and only a docked truck's order is open. That one stays on main. A bunch goes on the truck that wants it and leaves soonest.
+- **The road.** Up to three trucks wait there in line, for as long as it takes, and the map lists them below the docked ones. Each hour one joins if there's room. Then the first one docks, if the gate is open and any of the three docks is free.
+- **Trucks.** Each wants two to four bunches, and stays 20 to 30 hours from when it docks. It leaves as soon as it's full. If it leaves short, the crew's streak ends.
+- **Stopping.** To stop without losing your streak, shut the gate and fill the trucks that are still docked, since those can still be missed. The clock, the pickers and the ripening go on, and the road waits for `gate open`.
 
 ## What's proved
 
 src/rulebook.stet says what a move and an hour may do. **Every save after a game's first is proved to follow from the one before,** by one hour that brings what the seed decides, by one line of legal moves, or by no change. That covers any code that saves, so these hold of the saved game.
 - **Order.** No move or hour reorders the bunches on a cable, and no cable holds more than its capacity.
 - **Spurs.** Bunches enter and leave a spur at the same end, so the last one in is the first one out.
-- **The shed.** Each bunch that it takes closes one open request for its size and ripeness at that moment, on the truck that wants it and leaves soonest. Nothing else changes an order's wants, until its truck's time is up.
+- **The shed.** Each bunch that it takes closes one open request for its size and ripeness at that moment, on the docked truck that wants it and leaves soonest. Nothing is packed for a truck on the road. Nothing else changes an order's wants, until its truck's time is up or it's declined.
+- **The road.** Trucks dock in the order that they joined, one an hour at most, with the wants and the stay that they had on the road, and never through a shut gate. The first one does dock whenever the gate is open and an hour finds a dock free. Only a decline of its own number takes a truck off the road in any other way.
+- **The gate.** Only a `gate` move changes it. While it's shut and the docks are empty, no hour misses an order or ends the streak.
 - **Every bunch.** The number picked equals those hanging, packed and spoiled. No bunch hangs twice, none comes back once it's gone, and no two hanging bunches share a tag.
 - **Ripening.** An hour adds one to each bunch's age, and one for each ripe neighbor, and cuts down exactly those that reach 36. Nothing else changes a bunch's age, and nothing changes its size.
-- **Hauls.** A haul costs one, and takes one whole train, or at the shed, as much of it as is wanted. An hour gives back two, up to twelve.
-- **The tally.** The orders ever placed equal those open, filled and missed. A filled order adds one to the streak, a missed one ends it, and the best streak rises to meet it.
+- **Hauls.** A haul costs one, and takes one whole train, or at the shed, as much of it as is wanted. A decline costs two. An hour gives back two, up to twelve.
+- **The tally.** The trucks that ever came equal those on the road, at a dock, filled, missed and declined. No truck is there twice, and none comes back once it's gone. A filled order adds one to the streak, a missed one ends it, a declined one leaves it alone, and the best streak rises to meet it.
 - **The clock** never goes back. That's also checked on every save.
 
 These are proved too.
 - A move is accepted exactly when it's legal. A line is played to its end, or else it's refused at an illegal move and leaves the game as it was. The reason for a refusal is true of that move.
 - A delivery reports the truck that got each bunch, and what that truck still wants.
 - The moves that were read from a player's line are the ones that are played, once, and the map for the reply is drawn from the yard that was saved. No other command saves anything, not even `try`.
-- A bunch is picked at an age of 8 at most. A truck wants two to four bunches, none of them spoiled, and waits 20 to 30 hours.
+- A bunch is picked at an age of 8 at most. A truck wants two to four bunches, none of them spoiled, and stays 20 to 30 hours.
 
 ### Where the proofs stop
 - They start from the moves that a line was read as, and end before anything is put into words or drawn.
 - They take Stet's store at its word: that changes run one at a time, that one which fails saves nothing, and that what's saved is read back.
 - The rulebook and the code share the tables in src/layout.stet, so a wrong capacity, or a switch that led to the wrong line, would be in both. The model in the tests has its own.
 - They cover calls that return. A counter that overflowed would panic, and that change wouldn't be saved.
-- A game that's read from disk is checked then for its counts, its capacities, and bunches that hang twice or are too old.
+- A game that's read from disk is checked then for its counts, its capacities, the order of its trucks, and bunches that hang twice or are too old.
 
 ### What's only tested
-- Random games against a separate model, with lines of up to 300 moves, check the moves, the hours and the tally again, and that forecasts come true.
-- Other tests cover a new game's opening, reading commands, the map, the wording, the news, and the limits on a connection.
+- Random games against a separate model, with lines of up to 300 moves, check the moves, the hours and the tally again, and that forecasts come true, for the bunches and for the road.
+- Other tests cover a new game's opening, a game that was saved before there was a road, reading commands, the map, the wording, the news, and the limits on a connection.
 - The whole server is run on a simulated disk and network, to check that hours pass, that players who act at once get whole turns, that a confirmed line survives a crash, and that a shutdown leaves no saved line unanswered on a healthy disk.
