@@ -113,10 +113,12 @@ pub spec fn is_move(before: Yard, move: Move, event: Event, after: Yard) -> Bool
     and (after.hour, after.picked, after.spoiled) == (before.hour, before.picked, before.spoiled)
 }
 
-table hauls_for(move: Move) -> Int {
-  :set_field(_) or :set_route(_) or :set_gate(_) or :couple(_, _) => 0
-  :feed or :push or :pull => 1
-  :decline(_)             => 2
+spec fn hauls_for(move: Move) -> Int {
+  match move {
+    :set_field(_) | :set_route(_) | :set_gate(_) | :couple(_, _) => 0
+    :feed | :push | :pull => 1
+    :decline(_) => 2
+  }
 }
 
 spec fn is_move_at_shed(before: Yard, move: Move, after: Yard) -> Bool {
