@@ -1,7 +1,7 @@
 # Notes
 
 ## Open questions
-- **What's the news of a line that has only free moves, and works the gate?** Taken as its last move, like any line of free moves, and then the gate if it was left changed and that move didn't say so. So `gate shut; set b` is two lines of news, and `gate shut` is heard even if the gate was shut already.
+- **What should `fetch` do when another train hangs between the named one and main?** The ticket lists no refusal for that, and says that only the named train moves. But it would have to pass the other train, which rules 1 and 2 forbid. So it's refused, as in `No: can't fetch 3, as bunch 2 is in the way. Nothing moved.` The ticket's four reasons come first, so this is only said of a fetch that they'd let through.
 
 ## Rules that must always hold
 1. Bunches on one cable never change order, and no cable holds more than it has room for.
@@ -14,6 +14,7 @@
 8. Every truck that ever came is on the road, at a dock, filled, missed or declined, and only one of those.
 9. Trucks dock in the order that they joined, with just the wants and the stay that the road showed, and never through a shut gate.
 10. Nothing is packed for a truck on the road.
+11. A fetch costs exactly one haul and leaves the named bunch on main, or else it's refused and changes nothing.
 
 ## Other rules that a player would notice
 - The clock runs whether or not anyone is connected, and stops while the server is down. A restart begins the saved hour afresh.
@@ -25,6 +26,9 @@
 - A refusal begins with `No:` and costs nothing. A push to the shed is refused if its first bunch fits no order.
 - A bunch that the shed refuses stays on the cable, and blocks those behind it. A spoiled one is cut down at once.
 - A decline is refused first if that truck isn't on the road, and then for want of hauls. Trucks are numbered as they join the road, and their numbers never start again. `decline` with a number over 2^56 isn't a command.
+- A fetch is refused for the first of these that's true: no bunch has the tag, it's already on main, no hauls are left, main has no room for that bunch's train, or another train is in the way. The last names the bunch that would have to leave the line first.
+- A fetch looks for its bunch where the line's earlier moves have left it. Its reply and its news are those of any haul.
+- In `fetch`, `couple` and `uncouple`, a tag may be followed by a size letter and then `g`, `t` or `r`. The letters aren't checked against the bunch, and a refusal gives just the number.
 - `gate shut` and `gate open` get the same reply even if the gate already was so. Opening it docks nobody until the next hour.
 - A reply that begins with `Unsure:` means that the disk failed partway, and the moves may have been saved.
 - While the game can't be saved, moves are refused and no hour passes.
@@ -33,7 +37,8 @@
 - Neighbors count as they were when the hour began. When a bunch spoils, those beside it become neighbors, and its train parts there.
 - If two trucks that want a bunch leave in the same hour, the one that came first gets it.
 - Orders are drawn without looking at the cables, so some can't be filled. Bunches on a truck that leaves short still count as packed.
-- The news tells of other players' hauls and declines, or of their last move if a line has neither. If a line leaves the gate changed, it then says so once. It tells of a truck that joins the road, unless that truck docks in the same hour.
+- The news tells of other players' hauls and declines, or of their last move if a line has neither. If a line leaves the gate changed, and that wasn't just told, it then says so once. So `gate shut; set b` is two lines of news, and a lone `gate shut` is heard even if the gate was shut already.
+- The news tells of a truck that joins the road, unless that truck docks in the same hour.
 - The news isn't saved, and a player who falls over 200 items behind is told that they missed some.
 - `--seed` is ignored once a game has been saved.
 - A game that was saved before there was a road opens as it was, with an empty road, an open gate and none declined.
