@@ -1,5 +1,5 @@
 // Reads the lines that players type.
-import ./bunch { Tag }
+import ./bunch { BunchSize, Ripeness, Tag }
 import ./layout { Field, Route }
 import ./moves { Move }
 import ./shed { Gate }
@@ -70,15 +70,33 @@ fn parse_phrase(phrase: Str) -> List<Move>? {
   }
 }
 
-fn parse_tag(word: Str) -> Tag? { Tag.of(try word.parse_digits(10)) }
+fn parse_tag(word: Str) -> Tag? { Tag.of(try without_letters(word).parse_digits(10)) }
+
+// A tag may be typed as the map shows it. The letters are dropped unchecked, since the bunch may
+// have ripened since the player looked.
+fn without_letters(word: Str) -> Str {
+  for size in BunchSize.all {
+    for ripeness in [Ripeness.green, :turning, :ripe] {
+      letters = "{size.letter}{ripeness.letter}".lower_ascii()
+      if word.strip_suffix(letters) is some(digits) { return digits }
+    }
+  }
+
+  word
+}
 
 expect parse("couple 03 99; uncouple 7") == :play([:couple(3, 99), :couple(7, 7)])
 expect parse(each("couple 1", "couple 0 1", "couple 1 100", "uncouple -1", "uncouple x")) is none
 expect parse("set west;feed ; PUSH B;") == :play([:set_field(:west), :feed, :set_route(:b), :push])
 expect parse(each(";", "set", "set d", "feed a", "push east", "push a b", "feed; look")) is none
 
+expect parse("couple 04Mt 2LT; uncouple 99sg") == :play([:couple(4, 2), :couple(99, 99)])
+expect parse("uncouple 07{each("S", "M", "L")}{each("g", "t", "r")}") == :play([:couple(7, 7)])
+expect parse("uncouple {each("02L", "02t", "02Lx", "02Xt", "02tL", "02LtLt", "02 Lt")}") is none
+expect parse("uncouple {each("Lt", "Lt02", "00Lt", "100Lt", "2é", "éLt")}") is none
+
 expect parse("decline 5; DECLINE 150") == :play([:decline(5), :decline(150)])
-expect parse(each("decline", "decline x", "decline -1", "decline 4 5")) is none
+expect parse(each("decline", "decline x", "decline -1", "decline 4 5", "decline 2Lt")) is none
 
 expect parse("gate shut; Gate OPEN") == :play([:set_gate(:shut), :set_gate(:open)])
 expect parse(each("gate", "gate up", "gate shut open")) is none

@@ -23,6 +23,7 @@ test "a refusal names the move that's at fault, and says why" {
   (typed, why) = each(
     ("set b; couple 2 50", "couple 2 50, as no bunch has the tag 50"),
     ("uncouple 11; feed", "uncouple 11, as no bunch has the tag 11"),
+    ("couple 02Lt 01Mt", "couple 2 1, as they hang on different cables"),
     ("couple 2 1", "couple 2 1, as they hang on different cables"),
     ("pull shed", "pull, as nothing comes back from the shed"),
     ("couple 2 4; feed; push c", "push, as spur c has room for 2 and the train has 3"),
@@ -35,6 +36,7 @@ test "a refusal names the move that's at fault, and says why" {
 test opening_answer {
   "set west; set shed"          => "Set the field switch to west.\nSet the yard switch to the shed."
   "gate shut; gate shut"        => "Shut the gate.\nShut the gate."
+  "couple 03Sg 02Sr"            => "Coupled 03Mt 02Lt."
   "gate open"                   => "Opened the gate."
   "feed; push b; pull"          => """
     Hauled 02Lt from east to main.
