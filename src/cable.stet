@@ -65,6 +65,12 @@ pub spec fn right_train(bunches: [Bunch]) -> Int {
   if is_linked(bunches, last - 1) { 1 + right_train(bunches[..last]) } else { min(1, bunches.size) }
 }
 
+// How many bunches are in the train that has the one at this position.
+pub spec fn train_at(bunches: [Bunch], at: Int) -> Int {
+  if not 0 <= at < bunches.size { return 0 }
+  right_train(bunches[..at + 1]) + left_train(bunches[at..]) - 1
+}
+
 // Whether the bunch at this position is coupled to the one on its right.
 pub fn Cable.is_coupled(self, at: Int) -> Bool {
   claim result == is_linked(@bunches, at)
@@ -114,6 +120,16 @@ pub fn Cable.right_train_size(self) -> Size {
   var first = @bunches.size - 1
   while @is_coupled(first - 1) { first -= 1 }
   @bunches.size - first
+}
+
+pub fn Cable.train_size_at(self, at: Size) -> Size {
+  require at < @bunches.size
+  claim result == train_at(@bunches, at)
+
+  var first = at, last = at
+  while @is_coupled(first - 1) { first -= 1 }
+  while @is_coupled(last) { last += 1 }
+  last - first + 1
 }
 
 // ## Ripening

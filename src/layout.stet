@@ -24,4 +24,9 @@ pub table Route | spur: Line? {
   shed          | none
 }
 
+// How a switch has to be set to reach this line, if it leads there at all.
+pub fn Line.field(self) -> Field? { Field.all.first_where(field => field.line == self) }
+
+pub fn Line.route(self) -> Route? { Route.all.first_where(route => route.spur == self) }
+
 pub fn Route.title(self) -> Str { @spur?.title else "the shed" }

@@ -89,6 +89,7 @@ fn Model.play(edit self, move: Move) -> Bool {
     :feed => return @haul(@field, main_line)
     :push => return @haul(main_line, @route)
     :pull => return @route != shed and @haul(@route, main_line)
+    :fetch(tag) => return @fetch(tag)
     :decline(number) => {
       if @hauls < 2 or not @road.any(queued => queued.number == number) { return false }
       @road.retain(queued => queued.number != number)
@@ -126,6 +127,18 @@ fn Model.couple(edit self, one: Int, other: Int) -> Bool {
   }
 
   false
+}
+
+// This is the haul, if any, that puts the bunch on main.
+fn Model.fetch(edit self, tag: Int) -> Bool {
+  from = @lines.find_where(line => line.any(fruit => fruit.id % 99 + 1 == tag)) else return false
+  var trial = copy self
+  if from == main_line or not trial.haul(from, main_line) { return false }
+  if not trial.lines[main_line].any(fruit => fruit.id % 99 + 1 == tag) { return false }
+
+  self = trial
+  if from < main_line { @field = from } else { @route = from }
+  true
 }
 
 fn Model.haul(edit self, from: Int, to: Int) -> Bool {
@@ -243,7 +256,8 @@ fn expect_road_forecast_comes_true(game: Game, take model: Model) {
   }
 }
 
-// Couplings are mostly of bunches that share a cable, and declines of the latest trucks.
+// Couplings are mostly of bunches that share a cable, fetches of bunches that are hanging, and
+// declines of the latest trucks.
 fn random_move(edit rng: random.Rng, model: Model) -> Move {
   if rng.below(40) == 0 { return :decline(max(model.joined + 1 - rng.below(7), 0)) }
   if rng.below(40) == 0 {
@@ -252,14 +266,15 @@ fn random_move(edit rng: random.Rng, model: Model) -> Move {
 
   line = model.lines[rng.below(6)]
   tags = line.map(fruit => Tag(fruit.id % 99 + 1)) + [Tag(rng.between(1, 99))]
-  match rng.below(10) {
+  match rng.below(11) {
     0 => :set_field(Field.all[rng.below(2)])
     1 => :set_route(Route.all[rng.below(4)])
     2 => :set_route(:shed)
     3 | 4 => :couple(tags[rng.below(tags.size)], tags[rng.below(tags.size)])
     5 => :feed
     6 | 7 | 8 => :push
-    else => :pull
+    9 => :pull
+    else => :fetch(tags[rng.below(tags.size)])
   }
 }
 

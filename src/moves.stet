@@ -10,6 +10,7 @@ pub type Move =
   | feed              // Hauls a train from the field line onto the main line.
   | push              // Hauls a train from the main line along its route.
   | pull              // Hauls a train from the spur back onto the main line.
+  | fetch(Tag)        // Hauls this bunch's train onto the main line, and sets its line's switch.
   | decline(Size)     // Sends the truck with this number off the road.
   | set_gate(Gate)    // Chooses whether trucks can dock.
 
@@ -31,6 +32,8 @@ pub type Refusal =
   | no_room(line: Line, room: Size, needed: Size)
   | no_such_bunch(Tag)
   | different_cables
+  | already_on_main
+  | in_the_way(Tag)
   | not_wanted(Bunch)
   | shed_is_one_way
   | not_on_road(number: Size)

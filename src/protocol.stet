@@ -64,6 +64,7 @@ fn parse_phrase(phrase: Str) -> List<Move>? {
     ["feed", name] => [:set_field(try Field.from_name(name)), :feed]
     ["push", name] => [:set_route(try Route.from_name(name)), :push]
     ["pull", name] => [:set_route(try Route.from_name(name)), :pull]
+    ["fetch", word] => [:fetch(try parse_tag(word))]
     ["decline", word] => [:decline(try Size.of(try word.parse_digits(10)))]
     ["gate", name] => [:set_gate(try Gate.from_name(name))]
     else => none
@@ -94,6 +95,10 @@ expect parse("couple 04Mt 2LT; uncouple 99sg") == :play([:couple(4, 2), :couple(
 expect parse("uncouple 07{each("S", "M", "L")}{each("g", "t", "r")}") == :play([:couple(7, 7)])
 expect parse("uncouple {each("02L", "02t", "02Lx", "02Xt", "02tL", "02LtLt", "02 Lt")}") is none
 expect parse("uncouple {each("Lt", "Lt02", "00Lt", "100Lt", "2é", "éLt")}") is none
+
+expect parse(each("fetch 2", "fetch 02Sr", "FETCH 2lt")) == :play([:fetch(2)])
+expect parse(each("fetch", "fetch 0", "fetch 100", "fetch east", "fetch 1 2")) is none
+expect parse(each("fetch 02L", "fetch 02Lx")) is none
 
 expect parse("decline 5; DECLINE 150") == :play([:decline(5), :decline(150)])
 expect parse(each("decline", "decline x", "decline -1", "decline 4 5", "decline 2Lt")) is none

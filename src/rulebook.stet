@@ -2,7 +2,7 @@
 // it mustn't call the code that plays moves or passes hours.
 import ./arrivals { Arrivals, Pick }
 import ./bunch { Bunch, Kind }
-import ./cable { is_linked, lasting, left_train, right_train }
+import ./cable { is_linked, lasting, left_train, right_train, train_at }
 import ./layout { Line }
 import ./moves { Event, Move, Packing, Refusal }
 import ./shed { is_declined, is_gate_set, is_hour_at_shed, is_packed, is_served, loaded }
@@ -25,8 +25,25 @@ pub spec fn is_legal(yard: Yard, move: Move) -> Bool {
       none => can_deliver(yard)
     }
     :pull => yard.route.spur is some(spur) and can_haul(yard, left_train(yard.bunches(spur)), :main)
+    :fetch(tag) => any line: Line {
+      is_next_out(yard, line, tag) and can_haul(yard, next_train(yard, line), :main)
+    }
     :decline(number) => is_on_road(yard, number) and yard.hauls >= 2
   }
+}
+
+spec fn is_field_line(line: Line) -> Bool { line is :east | :west }
+
+// How many bunches are in the train that's next to leave this field line or spur.
+spec fn next_train(yard: Yard, line: Line) -> Int {
+  if is_field_line(line) { right_train(yard.bunches(line)) } else { left_train(yard.bunches(line)) }
+}
+
+// The bunch with this tag is in that train, so it can reach main without passing another.
+spec fn is_next_out(yard: Yard, line: Line, tag: Int) -> Bool {
+  at = position(yard.bunches(line), tag) else return false
+  ahead = if is_field_line(line) { yard.bunches(line).size - 1 - at } else { at }
+  line is not :main and ahead < next_train(yard, line)
 }
 
 spec fn is_on_road(yard: Yard, number: Int) -> Bool {
@@ -65,6 +82,11 @@ pub spec fn is_reason(yard: Yard, move: Move, reason: Refusal) -> Bool {
       some(spur) => stops_haul(yard, spur, left_train(yard.bunches(spur)), :main, reason)
       none => reason is :shed_is_one_way
     }
+    :fetch(tag) => if has_tag(yard, tag) {
+      any line: Line { stops_fetch(yard, line, tag, reason) }
+    } else {
+      reason == :no_such_bunch(tag)
+    }
     :decline(number) => if is_on_road(yard, number) {
       reason is :too_few_hauls(2, left) and left == yard.hauls and left < 2
     } else {
@@ -75,6 +97,23 @@ pub spec fn is_reason(yard: Yard, move: Move, reason: Refusal) -> Bool {
 
 spec fn has_tag(yard: Yard, tag: Int) -> Bool {
   any line: Line { position(yard.bunches(line), tag) is not none }
+}
+
+// The bunch hangs on this line, and the reason is the first of these that's true.
+spec fn stops_fetch(yard: Yard, line: Line, tag: Int, reason: Refusal) -> Bool {
+  bunches = yard.bunches(line)
+  at = position(bunches, tag) else return false
+  train_size = train_at(bunches, at)
+  if line is :main { return reason is :already_on_main }
+  if yard.hauls == 0 { return reason is :no_hauls }
+  if not can_haul(yard, train_size, :main) {
+    return stops_haul(yard, line, train_size, :main, reason)
+  }
+
+  first_out = if is_field_line(line) { bunches.last() } else { bunches.first() }
+  not is_next_out(yard, line, tag)
+    and first_out is some(bunch)
+    and reason == :in_the_way(bunch.tag())
 }
 
 spec fn stops_haul(yard: Yard, from: Line, train_size: Int, to: Line, reason: Refusal) -> Bool {
@@ -106,17 +145,31 @@ pub spec fn is_move(before: Yard, move: Move, event: Event, after: Yard) -> Bool
     and is_last_in_first_out(before, move, event, after)
     and is_move_at_shed(before, move, after)
     and does_as_reported(before, move, event, after)
-    and after.field == (if move is :set_field(field) { field } else { before.field })
-    and after.route == (if move is :set_route(route) { route } else { before.route })
+    and sets_switches(before, move, event, after)
     and after.shed.gate == (if move is :set_gate(gate) { gate } else { before.shed.gate })
     and after.hauls == before.hauls - hauls_for(move)
     and (after.hour, after.picked, after.spoiled) == (before.hour, before.picked, before.spoiled)
 }
 
+// A fetch sets the switch of the line that it hauls from, and leaves the other alone.
+spec fn sets_switches(before: Yard, move: Move, event: Event, after: Yard) -> Bool {
+  match move {
+    :set_field(field) => after.field == field and after.route == before.route
+    :set_route(route) => after.route == route and after.field == before.field
+    :fetch(_) => event is :hauled(_, from, _)
+      and if is_field_line(from) {
+        after.field.line == from and after.route == before.route
+      } else {
+        after.route.spur == from and after.field == before.field
+      }
+    else => after.field == before.field and after.route == before.route
+  }
+}
+
 spec fn hauls_for(move: Move) -> Int {
   match move {
     :set_field(_) | :set_route(_) | :set_gate(_) | :couple(_, _) => 0
-    :feed | :push | :pull => 1
+    :feed | :push | :pull | :fetch(_) => 1
     :decline(_) => 2
   }
 }
@@ -142,12 +195,14 @@ spec fn keeps_order(before: Yard, move: Move, after: Yard) -> Bool {
       some(spur) => is_shifted(before, after, :main, spur)
       none => is_delivered(before, after)
     }
+    :fetch(_) => is_shifted(before, after, after.field.line, :main)
+      or (after.route.spur is some(spur) and is_shifted(before, after, :main, spur))
   }
 }
 
 // **Spurs.** Bunches go in and come out at the same end, so the last one in is the first one out.
 spec fn is_last_in_first_out(before: Yard, move: Move, event: Event, after: Yard) -> Bool {
-  spur = before.route.spur else return move is not :pull
+  spur = after.route.spur else return move is not :pull
   match move {
     :push => event is :hauled(train, _, _)
       and train.size > 0
@@ -155,6 +210,8 @@ spec fn is_last_in_first_out(before: Yard, move: Move, event: Event, after: Yard
     :pull => event is :hauled(train, _, _)
       and train.size > 0
       and before.bunches(spur) == train + after.bunches(spur)
+    :fetch(_) => event is :hauled(train, from, _)
+      and (from != spur or before.bunches(spur) == train + after.bunches(spur))
     :set_field(_) | :set_route(_) | :couple(_, _) | :feed | :decline(_) | :set_gate(_) => true
   }
 }
@@ -207,6 +264,15 @@ spec fn does_as_reported(before: Yard, move: Move, event: Event, after: Yard) ->
       and event is :hauled(train, from, :main)
       and from == spur
       and train.size == left_train(before.bunches(spur))
+    :fetch(tag) => event is :hauled(train, from, :main)
+      and is_next_out(before, from, tag)
+      and train.size == next_train(before, from)
+      and after.bunches(:main)
+        == if is_field_line(from) {
+          train + before.bunches(:main)
+        } else {
+          before.bunches(:main) + train
+        }
     :decline(number) => event == :declined(number)
     :set_gate(gate) => event == :gate_set(gate)
   }

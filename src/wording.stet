@@ -112,6 +112,7 @@ fn command(move: Move) -> Text {
     :feed => "feed"
     :push => "push"
     :pull => "pull"
+    :fetch(tag) => "fetch {tag}"
     :decline(number) => "decline {number}"
     :set_gate(gate) => "gate {gate.name}"
   }
@@ -122,6 +123,8 @@ fn reason(refusal: Refusal) -> Text {
     :no_hauls => "the winch has no hauls left this hour"
     :no_such_bunch(tag) => "no bunch has the tag {tag}"
     :different_cables => "they hang on different cables"
+    :already_on_main => "it's already on main"
+    :in_the_way(tag) => "bunch {tag} is in the way"
     :not_wanted(bunch) => "no open order wants {label(bunch)}"
     :shed_is_one_way => "nothing comes back from the shed"
     :empty(line) => "{line.title} is empty"

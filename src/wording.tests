@@ -149,4 +149,32 @@ test "what only a truck on the road wants is refused at the shed" {
     == "No: can't push, as no open order wants 06Sg. Nothing moved."
 }
 
+test "a fetch is refused for the first reason that's true, and changes nothing" {
+  use_every_haul = "feed east; push a;{"pull; push;".repeat(5)}"
+  (earlier, tag, why) = each(
+    ("", 42, "no bunch has the tag 42"),
+    (use_every_haul, 42, "no bunch has the tag 42"),
+    ("fetch 2; push shed;", 2, "no bunch has the tag 2"),
+    ("fetch 2;", 2, "it's already on main"),
+    ("feed; fetch 1; {"push a; pull;".repeat(5)}", 1, "it's already on main"),
+    (use_every_haul, 2, "the winch has no hauls left this hour"),
+    (use_every_haul, 4, "the winch has no hauls left this hour"),
+    (
+      "couple 8 3; fetch 2; push a; feed; fetch 2; {"push; pull;".repeat(4)}",
+      1,
+      "the winch has no hauls left this hour",
+    ),
+    ("couple 8 2; feed;", 1, "main is full"),
+    ("couple 8 2; fetch 1;", 5, "main has room for 4 and the train has 5"),
+    ("couple 8 3; fetch 1; fetch 6;", 5, "main has room for 3 and the train has 4"),
+    ("", 3, "bunch 2 is in the way"),
+    ("couple 7 1; couple 10 9;", 10, "bunch 1 is in the way"),
+    ("couple 5 2; fetch 1;", 8, "bunch 2 is in the way"),
+  )
+  var game = Game.new(1)
+  expect game.answer("{earlier} fetch {tag.zero_pad(2)}Lt")
+    == "No: can't fetch {tag}, as {why}. Nothing moved."
+  expect game == Game.new(1)
+}
+
 expect help.lines().all(line => 0 < line.size <= 80)

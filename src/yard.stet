@@ -86,11 +86,35 @@ pub fn Yard.play(edit self, move: Move) -> Event fails Refusal {
     :feed => @haul_right(@field.line, :main)
     :push => if @route.spur is some(spur) { @haul_right(:main, spur) } else { @deliver() }
     :pull => @haul_left(@route.spur else fail Refusal.shed_is_one_way, :main)
+    :fetch(tag) => @fetch(tag)
     :decline(number) => @decline(number)
     :set_gate(gate) => {
       @shed.set_gate(gate)
       :gate_set(gate)
     }
+  }
+}
+
+// Bunches can't pass each other, so only the train that's next to leave a line can be fetched.
+fn Yard.fetch(edit self, tag: Tag) -> Event fails Refusal {
+  (line, at) = @find(tag) else fail Refusal.no_such_bunch(tag)
+  if line is :main { fail Refusal.already_on_main }
+  @check_can_haul(line)
+  cable = @cable(line)
+  @check_room(:main, cable.train_size_at(at))
+
+  if line.field() is some(field) {
+    size = cable.bunches.size
+    if at < size - cable.right_train_size() {
+      fail Refusal.in_the_way(cable.bunches[size - 1].tag())
+    }
+
+    @field = field
+    @haul_right(line, :main)
+  } else {
+    if at >= cable.left_train_size() { fail Refusal.in_the_way(cable.bunches[0].tag()) }
+    @route = line.route() else panic("every other line is a spur")
+    @haul_left(line, :main)
   }
 }
 

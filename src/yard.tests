@@ -105,6 +105,21 @@ test "only bunches on one cable can be coupled" {
   expect yard.play(:couple(1, 3)) fails :no_such_bunch(3)
 }
 
+test "a fetch takes the whole train at a spur's mouth, by any of its bunches" {
+  var yard = yard_with_main(4)
+  yard.play_all([:couple(2, 3), :push, :push, :set_route(:shed), :fetch(each(2, 3))])
+  expect (yard.tags(:main), yard.tags(:spur_a), yard.hauls) == ([4, 3, 2], [1], 9)
+  expect (yard.field, yard.route) == (:east, :a)
+}
+
+test "a fetch can't lift a bunch out of a spur past a later one" {
+  var yard = yard_with_main(3)
+  yard.play_all([:push, :push, :push, :set_route(:b)])
+  before = copy yard
+  expect yard.play(:fetch(each(1, 2))) fails :in_the_way(3)
+  expect yard == before
+}
+
 test "a train is packed from its head, until a bunch fits no order" {
   var yard = yard_with_main(4)
   wanted = List.filled(2, Kind { size: :small, ripeness: :green })
