@@ -261,7 +261,8 @@ fn expect_shows(player: Str, game: Game) {
 table Typed | text: Str {
   feed      | "feed west"
   park      | "feed east; push b"
-  fetch     | "pull b"
+  pull      | "pull b"
+  fetch     | "fetch 02Lt"
   deliver   | "couple 3 2; feed east; push shed"
   couple    | "couple 6 7; set c"
   push      | "push"
@@ -645,5 +646,96 @@ test "one connection's flood doesn't slow another" {
     _ = write_bytes("ann", "tally\n".repeat(200), 1s)
     reply = write_bytes_until("bo", "tally\n".repeat(40), 1s, _ => false)
     expect reply.body.count("Bunches: ") == 40
+  })
+}
+
+test "a fetch is answered and heard like any haul, and sets the field switch" {
+  with_server(() => {
+    for player in ["ann", "bo"] { join(player) }
+    reply = send("ann", "fetch 1")
+    expect listen("bo") == "* ann: Hauled 01Mt from west to main.\n"
+
+    map = send("ann", "look")
+    expect reply == "Hauled 01Mt from west to main.\n{map}" and map.contains("Hauls: 11 of 12.")
+    expect send("ann", "feed").starts_with("Hauled 06Sg from west to main.\n")
+  })
+}
+
+test "a train is coupled, fetched and uncoupled by the labels on the map" {
+  with_server(() => {
+    join("ann")
+    reply = send("ann", "couple 04Mt 02Lt; fetch 03Mt")
+    expect reply.starts_with("""
+      Coupled 04Mt 03Mt 02Lt.
+      Hauled 04Mt 03Mt 02Lt from east to main.
+      Hour 10. Hauls: 11 of 12.
+      """)
+    expect reply.contains("east     ---o-----o-----o----08Lg--05Mt-->+")
+    expect send("ann", "uncouple 03Mt").starts_with("Uncoupled 03Mt.\n")
+  })
+}
+
+test "a fetch from a spur joins the head of main, sets only the yard switch, and outlasts a crash" {
+  map = """
+    Hour 10. Hauls: 8 of 12. Orders filled: 0, with 0 in a row.
+      east     ---o----08Lg--05Mt--04Mt--03Mt--
+      west     ---o----10Sg--09Lg--07Lg--06Sg-->+
+             +----------------------------------+
+      main   +>---o-----o-----o----01Mt--02Lt-->+
+             +----------------------------------+
+      spur a | ---o-----o-----o-----o----]
+      spur b +>---o-----o-----o----]
+      spur c   ---o-----o----]
+      shed     --[ 2 trucks ]
+      Truck 1 leaves in 24h and wants St Sr Mt Lt
+      Truck 2 leaves in 27h and wants Mg Mr Lr
+    """
+  with_server(() => {
+    join("ann")
+    expect send("ann", "feed east; push b; set a; feed west; fetch 2")
+      .ends_with("\nHauled 02Lt from spur b to main.\n{map}")
+
+    kill()
+    start([])
+    join("bo")
+    expect send("bo", "look") == map
+  })
+}
+
+test "a fetch that's only tried, or is refused, changes nothing and isn't news" {
+  with_server(() => {
+    for player in ["ann", "bo"] { join(player) }
+    before = send("ann", "look")
+    trial = send("ann", "try fetch 2; push shed")
+    expect trial.contains("\nPacked 02Lt on truck 1, which still wants St Sr Mt.\n")
+    expect trial.contains("Hauls: 10 of 12.")
+
+    expect send("ann", "fetch 42")
+      == "No: can't fetch 42, as no bunch has the tag 42. Nothing moved."
+    expect send("ann", "fetch 2; fetch 02Lt")
+      == "No: can't fetch 2, as it's already on main. Nothing moved."
+    expect send("ann", "couple 8 2; fetch 1; fetch 5")
+      == "No: can't fetch 5, as main has room for 4 and the train has 5. Nothing moved."
+    expect send("ann", "fetch 6") == "No: can't fetch 6, as bunch 1 is in the way. Nothing moved."
+    expect send("ann", "look") == before and listen("bo") == ""
+  })
+}
+
+test "a fetch needs a haul" {
+  with_server(() => {
+    join("ann")
+    expect send("ann", "feed east; push a{"; pull; push".repeat(5)}").contains("Hauls: 0 of 12.")
+    expect send("ann", "fetch 2")
+      == "No: can't fetch 2, as the winch has no hauls left this hour. Nothing moved."
+  })
+}
+
+test "when two players fetch the same bunch at once, the crew pays once" {
+  with_server(() => {
+    for player in ["ann", "bo"] { join(player) }
+    replies = simulate(only: [], () => tasks.map(["ann", "bo"], player => send(player, "fetch 2")))
+    expect replies.count(reply => reply.starts_with("Hauled 02Lt from east to main.")) == 1
+    expect replies.has("No: can't fetch 2, as it's already on main. Nothing moved.")
+    expect send("ann", "look").contains("Hauls: 11 of 12.")
   })
 }

@@ -36,6 +36,8 @@ test "a refusal names the move that's at fault, and says why" {
 test opening_answer {
   "set west; set shed"          => "Set the field switch to west.\nSet the yard switch to the shed."
   "gate shut; gate shut"        => "Shut the gate.\nShut the gate."
+  "fetch 02Sr"                  => "Hauled 02Lt from east to main."
+  "FETCH 2lt"                   => "Hauled 02Lt from east to main."
   "couple 03Sg 02Sr"            => "Coupled 03Mt 02Lt."
   "gate open"                   => "Opened the gate."
   "feed; push b; pull"          => """

@@ -48,6 +48,11 @@ class Player:
 # A large crew races for the same hauls, and a kill loses none of the moves that were confirmed.
 with server("--hour", "1h", "--seed", "1"):
     crew = [Player(f"player{number}") for number in range(200)]
+
+    # The longest line of fetches is read to its end, and refused when the hauls run out.
+    fetches = ("fetch 02Lt;push b;" * 56).ljust(1024)
+    assert crew[0].ask(fetches).startswith("No: can't fetch 2, as the winch has no hauls left")
+
     assert crew[0].ask("feed east; push a").startswith("Hauled")
     for player in crew:
         player.send("pull a; push a")
