@@ -1,7 +1,7 @@
 // What a move and an hour may do to the yard. None of this runs. The code is proved to obey it, so
 // it mustn't call the code that plays moves or passes hours.
 import ./arrivals { Arrivals, Pick }
-import ./bunch { Bunch, Kind }
+import ./bunch { Bunch, Kind, Tag }
 import ./cable { is_linked, lasting, left_train, right_train, train_at }
 import ./layout { Line }
 import ./moves { Event, Move, Packing, Refusal }
@@ -141,7 +141,7 @@ pub spec fn position(bunches: [Bunch], tag: Int) -> Int? {
 // The move took the yard from `before` to `after`, and was reported as `event`.
 pub spec fn is_move(before: Yard, move: Move, event: Event, after: Yard) -> Bool {
   opaque
-  keeps_order(before, move, after)
+  keeps_order(before, move, event, after)
     and is_last_in_first_out(before, move, event, after)
     and is_move_at_shed(before, move, after)
     and does_as_reported(before, move, event, after)
@@ -184,7 +184,7 @@ spec fn is_move_at_shed(before: Yard, move: Move, after: Yard) -> Bool {
 }
 
 // **Order.** No move reorders the bunches on a cable.
-spec fn keeps_order(before: Yard, move: Move, after: Yard) -> Bool {
+spec fn keeps_order(before: Yard, move: Move, event: Event, after: Yard) -> Bool {
   match move {
     :set_field(_) | :set_route(_) | :decline(_) | :set_gate(_) => after.cables == before.cables
     :couple(_, _) => every line: Line {
@@ -195,8 +195,12 @@ spec fn keeps_order(before: Yard, move: Move, after: Yard) -> Bool {
       some(spur) => is_shifted(before, after, :main, spur)
       none => is_delivered(before, after)
     }
-    :fetch(_) => is_shifted(before, after, after.field.line, :main)
-      or (after.route.spur is some(spur) and is_shifted(before, after, :main, spur))
+    :fetch(_) => event is :hauled(_, from, _)
+      and if is_field_line(from) {
+        is_shifted(before, after, from, :main)
+      } else {
+        is_shifted(before, after, :main, from)
+      }
   }
 }
 
@@ -403,6 +407,19 @@ pub proof fn moves_make_no_fruit(before: Yard, move: Move, event: Event, after: 
 
   claim every line: Line {
     every bunch in after.bunches(line) { has_fruit(before, bunch) }
+  }
+}
+
+// A fetch gets the player their bunch for one haul, and takes nothing from any other line.
+pub proof fn a_fetch_brings_its_bunch(before: Yard, tag: Tag, event: Event, after: Yard) {
+  require is_move(before, :fetch(tag), event, after)
+
+  claim after.hauls == before.hauls - 1
+  claim position(after.bunches(:main), tag) is not none
+  claim every line: Line {
+    line is :main
+      or position(before.bunches(line), tag) is not none
+      or after.bunches(line) == before.bunches(line)
   }
 }
 
