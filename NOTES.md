@@ -28,7 +28,7 @@
 - A decline is refused first if that truck isn't on the road, and then for want of hauls. Trucks are numbered as they join the road, and their numbers never start again. `decline` with a number over 2^56 isn't a command.
 - A fetch is refused for the first of these that's true: no bunch has the tag, it's already on main, no hauls are left, main has no room for that bunch's train, or another train is in the way. The last names the bunch that would have to leave the line first.
 - A fetch looks for its bunch where the line's earlier moves have left it. Its reply and its news are those of any haul.
-- In `fetch`, `couple` and `uncouple`, a tag may be followed by a size letter and then `g`, `t` or `r`. The letters aren't checked against the bunch, and a refusal gives just the number.
+- A tag's letters must be a size and then `g`, `t` or `r`, or the line isn't a command. A refusal gives just the tag's number.
 - `gate shut` and `gate open` get the same reply even if the gate already was so. Opening it docks nobody until the next hour.
 - A reply that begins with `Unsure:` means that the disk failed partway, and the moves may have been saved.
 - While the game can't be saved, moves are refused and no hour passes.

@@ -38,6 +38,7 @@ Bunches run from left to right, and `o` is room for one more. `02Lt` is bunch 2,
 | `feed east`, `feed west` | Hauls a field line's first train onto main |
 | `push a`, `b`, `c` or `shed` | Hauls main's first train into a spur, or to the shed |
 | `pull a`, `b` or `c` | Hauls the train at a spur's mouth back onto the head of main |
+| `fetch 7` | Hauls bunch 7's train onto main, as `feed` or `pull` would, and sets that line's switch. It's refused if another train is in the way |
 | `set east`, `west`, `a`, `b`, `c` or `shed` | Sets a switch. A plain `feed`, `push` or `pull` follows the switches |
 | `couple 7 9` | Makes one train (`==`) of 7, 9 and those between, and parts it from the rest |
 | `uncouple 7` | Frees a bunch from both neighbors |
@@ -50,6 +51,7 @@ Bunches run from left to right, and `o` is room for one more. `02Lt` is bunch 2,
 | `tally` | Shows the crew's orders, its best streak and what became of the bunches |
 | `news on`, `news off`, `help`, `quit` | News is the lines that begin with `*`. Each reply ends with an empty line |
 
+- **Tags.** In `fetch`, `couple` and `uncouple`, a bunch can be typed as the map shows it, as in `fetch 02Lt`. Only the number counts, so it doesn't matter if the bunch has ripened since.
 - **Hauls.** A train of any length takes one haul, and needs room for all of it. The crew gets two hauls an hour, and can save up twelve. Switches, couplings and the gate are free.
 - **Ripening.** A bunch is turning at age 12, ripe at 24, and spoiled at 36, when it's cut down. Each hour it ages by one, and by one more for each ripe bunch next to it on its cable, coupled or not.
 - **Picking.** Each hour the pickers bring a green bunch to one of the field lines, and hang it if there's room.
@@ -63,6 +65,7 @@ Bunches run from left to right, and `o` is room for one more. `02Lt` is bunch 2,
 src/rulebook.stet says what a move and an hour may do. **Every save after a game's first is proved to follow from the one before,** by one hour that brings what the seed decides, by one line of legal moves, or by no change. That covers any code that saves, so these hold of the saved game.
 - **Order.** No move or hour reorders the bunches on a cable, and no cable holds more than its capacity.
 - **Spurs.** Bunches enter and leave a spur at the same end, so the last one in is the first one out.
+- **Fetching.** A fetch costs exactly one haul, and moves just the named bunch's train, to the back of main from a field line or to its head from a spur. It sets that line's switch, and leaves the other alone. It never takes a train past another.
 - **The shed.** Each bunch that it takes closes one open request for its size and ripeness at that moment, on the docked truck that wants it and leaves soonest. Nothing is packed for a truck on the road. Nothing else changes an order's wants, until its truck's time is up or it's declined.
 - **The road.** Trucks dock in the order that they joined, one an hour at most, with the wants and the stay that they had on the road, and never through a shut gate. The first one does dock whenever the gate is open and an hour finds a dock free. Only a decline of its own number takes a truck off the road in any other way.
 - **The gate.** Only a `gate` move changes it. While it's shut and the docks are empty, no hour misses an order or ends the streak.
@@ -73,7 +76,7 @@ src/rulebook.stet says what a move and an hour may do. **Every save after a game
 - **The clock** never goes back. That's also checked on every save.
 
 These are proved too.
-- A move is accepted exactly when it's legal. A line is played to its end, or else it's refused at an illegal move and leaves the game as it was. The reason for a refusal is true of that move.
+- A move is accepted exactly when it's legal. A line is played to its end, or else it's refused at an illegal move and leaves the game as it was. The reason for a refusal is true of that move, and for a fetch it's the first true one in the order that NOTES.md gives.
 - A delivery reports the truck that got each bunch, and what that truck still wants.
 - The moves that were read from a player's line are the ones that are played, once, and the map for the reply is drawn from the yard that was saved. No other command saves anything, not even `try`.
 - A bunch is picked at an age of 8 at most. A truck wants two to four bunches, none of them spoiled, and stays 20 to 30 hours.
@@ -87,5 +90,5 @@ These are proved too.
 
 ### What's only tested
 - Random games against a separate model, with lines of up to 300 moves, check the moves, the hours and the tally again, and that forecasts come true, for the bunches and for the road.
-- Other tests cover a new game's opening, a game that was saved before there was a road, reading commands, the map, the wording, the news, and the limits on a connection.
+- Other tests cover a new game's opening, a game that was saved before there was a road, reading commands and tags, the map, the wording, the news, and the limits on a connection.
 - The whole server is run on a simulated disk and network, to check that hours pass, that players who act at once get whole turns, that a confirmed line survives a crash, and that a shutdown leaves no saved line unanswered on a healthy disk.

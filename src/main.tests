@@ -58,7 +58,8 @@ test "a bad name closes the connection, but a later typo doesn't" {
 
     join("ann")
     expect send("ann", "lok").starts_with("No: that isn't a command.")
-    expect send("ann", "help").contains("couple 7 9")
+    help = send("ann", "help")
+    expect help.contains("couple 7 9") and help.contains("fetch 7")
     expect send("ann", "LOOK\r").starts_with("Hour ")
     expect write_bytes("ann", "quit\n", 1s).is_closed()
   })

@@ -15,6 +15,7 @@ pub const help: Str = """
     feed east|west    haul a field line's first train onto main
     push a|b|c|shed   haul main's first train into a spur, or to the shed
     pull a|b|c        haul the train at a spur's mouth back onto main
+    fetch 7           feed or pull bunch 7's train, if no other is in its way
     set east|west|a|b|c|shed   set a switch, for a plain feed, push or pull
     couple 7 9        make one train of bunches 7 through 9, shown as ==
     uncouple 7        free bunch 7 from its neighbors
@@ -23,6 +24,7 @@ pub const help: Str = """
     feed; push b      play several moves together, or none if one is refused
     try feed; push b  see what they'd do, and how the bunches would then ripen
     look (l), forecast (f), tally, news on|off, help, quit
+  In fetch, couple and uncouple, you can type a bunch as the map shows it: 07Lg.
   A train of any length takes one haul, and the crew gets two more each hour.
   Up to three trucks wait in line on the road, and one docks each hour if a dock
   is free. Only then is its order open, and its stay starts. To stop without
