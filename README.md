@@ -67,7 +67,7 @@ src/rulebook.stet says what a move and an hour may do. **Every save after a game
 - **Spurs.** Bunches enter and leave a spur at the same end, so the last one in is the first one out.
 - **Fetching.** A fetch costs exactly one haul, and moves just the named bunch's train, to the back of main from a field line or to its head from a spur. It sets that line's switch, and leaves the other alone. It never takes a train past another.
 - **The shed.** Each bunch that it takes closes one open request for its size and ripeness at that moment, on the docked truck that wants it and leaves soonest. Nothing is packed for a truck on the road. Nothing else changes an order's wants, until its truck's time is up or it's declined.
-- **The road.** Trucks dock in the order that they joined, one an hour at most, with the wants and the stay that they had on the road, and never through a shut gate. The first one does dock whenever the gate is open and an hour finds a dock free. Only a decline of its own number takes a truck off the road in any other way.
+- **The road.** Trucks dock in the order that they joined, one an hour at most, with the wants and the stay that they had on the road, and never through a shut gate. The first one does dock whenever the gate is open and an hour finds a dock free. A truck leaves the road only by docking, or by a `decline` that names it.
 - **The gate.** Only a `gate` move changes it. While it's shut and the docks are empty, no hour misses an order or ends the streak.
 - **Every bunch.** The number picked equals those hanging, packed and spoiled. No bunch hangs twice, none comes back once it's gone, and no two hanging bunches share a tag.
 - **Ripening.** An hour adds one to each bunch's age, and one for each ripe neighbor, and cuts down exactly those that reach 36. Nothing else changes a bunch's age, and nothing changes its size.
@@ -76,17 +76,19 @@ src/rulebook.stet says what a move and an hour may do. **Every save after a game
 - **The clock** never goes back. That's also checked on every save.
 
 These are proved too.
-- A move is accepted exactly when it's legal. A line is played to its end, or else it's refused at an illegal move and leaves the game as it was. The reason for a refusal is true of that move, and for a fetch it's the first true one in the order that NOTES.md gives.
+- The game's rules accept every legal move, and no other. They play a line to its end, or else refuse it at its first illegal move and leave the game as it was. The reason that they give is true of that move, and for a fetch it's the first true one in the order that NOTES.md gives.
 - A delivery reports the truck that got each bunch, and what that truck still wants.
 - The moves that were read from a player's line are the ones that are played, once, and the map for the reply is drawn from the yard that was saved. No other command saves anything, not even `try`.
 - A bunch is picked at an age of 8 at most. A truck wants two to four bunches, none of them spoiled, and stays 20 to 30 hours.
 
 ### Where the proofs stop
 - They start from the moves that a line was read as, and end before anything is put into words or drawn.
+- They don't cover how the server passes a refusal on. It's only tested that a player gets the rules' own reason, and that the server doesn't refuse a legal line that it could have saved.
+- They don't cover what `try` or `forecast` shows. It's only tested that those match what would really happen.
 - They take Stet's store at its word: that changes run one at a time, that one which fails saves nothing, and that what's saved is read back.
 - The rulebook and the code share the tables in src/layout.stet, so a wrong capacity, or a switch that led to the wrong line, would be in both. The model in the tests has its own.
 - They cover calls that return. A counter that overflowed would panic, and that change wouldn't be saved.
-- A game that's read from disk is checked then for its counts, its capacities, the order of its trucks, and bunches that hang twice or are too old.
+- They don't cover a damaged save. A game is checked as it's read from disk: its counts must add up, no cable may be overfull, its trucks must be in order, and no bunch may hang twice or be too old.
 
 ### What's only tested
 - Random games against a separate model, with lines of up to 300 moves, check the moves, the hours and the tally again, and that forecasts come true, for the bunches and for the road.
