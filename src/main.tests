@@ -740,3 +740,24 @@ test "when two players fetch the same bunch at once, the crew pays once" {
     expect send("ann", "look").contains("Hauls: 11 of 12.")
   })
 }
+
+const crew_moved = "No: the crew has moved since your last map. Nothing moved."
+
+fn with_ann_and_bob(scenario: fn()) {
+  with_server(() => {
+    for player in ["ann", "bob"] { join(player) }
+    scenario()
+  })
+}
+
+test "after a crewmate's move, a line that would pack gets the map, and is played if sent again" {
+  with_ann_and_bob(() => {
+    _ = send("bob", "fetch 1")
+    reply = send("ann", "fetch 2; push shed")
+    expect reply == "{crew_moved}\n{map_after(["fetch 1"])}"
+    expect reply.contains("Hauls: 11 of 12.") and listen("bob") == ""
+
+    expect send("ann", "fetch 2; push shed")
+      .contains("Packed 01Mt on truck 1, which still wants St Sr Lt.\nHour 10. Hauls: 9 of 12.")
+  })
+}
