@@ -761,3 +761,109 @@ test "after a crewmate's move, a line that would pack gets the map, and is playe
       .contains("Packed 01Mt on truck 1, which still wants St Sr Lt.\nHour 10. Hauls: 9 of 12.")
   })
 }
+
+// Two of these connections share a name.
+table Seat | player: Str {
+  first    | "ann"
+  second   | "bob"
+  third    | "ann"
+}
+
+fn take_seat(seat: Seat) {
+  expect send(seat.name, seat.player).contains("Welcome to the crew")
+}
+
+// What these do depends on the lines before them.
+table Plan  | text: Str {
+  pack_east | "feed east; push shed"
+  pack_west | "fetch 1; push shed; set a"
+  fetch     | "fetch 2"
+  aim       | "set shed"
+  push      | "push"
+  idle      | "gate open"
+  blunder   | "feed east; push shed; fetch 42"
+}
+
+// None of these is answered with a map.
+table Aside | text: Str {
+  forecast  | "forecast"
+  tally     | "tally"
+  help      | "help"
+  mute      | "news off"
+  typo      | "lok"
+}
+
+type Act = play(Plan) | rehearse(Plan) | look | ask(Aside) | rejoin | wait_an_hour
+type Acts = List<(Seat, Act)> where it.size <= 16
+
+// `behind` has those for whom another player has played since their last map.
+type Crew { game: Game, behind: List<Seat> = [] }
+
+fn Crew.expect_map(edit self, seat: Seat, reply: Str, shown: Game) {
+  expect reply.contains(view.look(shown.yard))
+  @behind.retain(other => other != seat)
+}
+
+fn Crew.play(edit self, seat: Seat, plan: Plan) {
+  reply = send(seat.name, plan.text)
+  var next = copy @game
+  if not next.accepts(plan.text) {
+    expect reply.starts_with("No: can't ") and reply.lines().size == 1
+    return
+  }
+
+  is_refused = @behind.has(seat) and next.yard.shed.packed > @game.yard.shed.packed
+  expect reply.starts_with(crew_moved) == is_refused
+  if not is_refused { self = Crew { game: next, behind: Seat.all } }
+  @expect_map(seat, reply, @game)
+}
+
+test "a legal line is refused just when it would pack on a map that a crewmate has outdated" (
+  acts: Acts,
+) {
+  with_server(() => {
+    var crew = Crew { game: Game.new(1) }
+    for seat in Seat.all { take_seat(seat) }
+    for (seat, act) in acts {
+      match act {
+        :play(plan) => crew.play(seat, plan)
+        :rehearse(plan) => {
+          reply = send(seat.name, "try {plan.text}")
+          var trial = copy crew.game
+          if trial.accepts(plan.text) { crew.expect_map(seat, reply, trial) }
+        }
+        :look => crew.expect_map(seat, send(seat.name, "look"), crew.game)
+        :ask(aside) => _ = send(seat.name, aside.text)
+        :rejoin => {
+          close(seat.name)
+          take_seat(seat)
+          crew.behind.retain(other => other != seat)
+        }
+        :wait_an_hour => {
+          wait(hour)
+          _ = crew.game.pass_hour()
+        }
+      }
+    }
+
+    for seat in Seat.all { crew.play(seat, :pack_east) }
+    expect_shows("first", crew.game)
+  })
+}
+
+test "when two players would pack at once, one does and the other gets the map that it left" {
+  lines = ["fetch 2; push shed", "fetch 1; push shed"]
+  sync_time = each(0ms, 200ms)
+  with_server(() => {
+    for seat in Seat.all { take_seat(seat) }
+    set_disk_fault(:slow(sync_time))
+    replies = simulate(only: [], () => tasks.map_index(2, at => send(Seat.all[at].name, lines[at])))
+
+    winner = if replies[0].starts_with("No:") { 1 } else { 0 }
+    map = map_after([lines[winner]])
+    expect replies[winner].contains("\nPacked {["02Lt", "01Mt"][winner]} on truck 1")
+    expect replies[1 - winner] == "{crew_moved}\n{map}"
+    expect send("third", "look") == map and map.contains("Hauls: 10 of 12.")
+    expect send("third", "tally").contains(" + 1 packed + ")
+  })
+}
