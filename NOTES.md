@@ -15,6 +15,7 @@
 9. Trucks dock in the order that they joined, with just the wants and the stay that the road showed, and never through a shut gate.
 10. Nothing is packed for a truck on the road.
 11. A fetch costs exactly one haul and leaves the named bunch on main, or else it's refused and changes nothing.
+12. No line of mine packs a bunch if another player has played since my last map, even when we send at the same moment. With nobody else playing, no line is refused for that.
 
 ## Other rules that a player would notice
 - The clock runs whether or not anyone is connected, and stops while the server is down. A restart begins the saved hour afresh.
@@ -24,6 +25,7 @@
 - After a burst of 50 lines, a connection is slowed to ten a second. The limit is for each connection, and not each address. If the server stops meanwhile, the lines that are still waiting aren't played, and the player is told that it's stopping.
 - Lines that are sent together may be answered together, so a crash can leave several saved and unanswered.
 - A refusal begins with `No:` and costs nothing. A push to the shed is refused if its first bunch fits no order.
+- A map counts from when it's drawn, whether or not I've read it. So if I send a packing line twice together, and the first is refused because the crew has moved, the second is played. A refused trial has no map, so it doesn't count.
 - A bunch that the shed refuses stays on the cable, and blocks those behind it. A spoiled one is cut down at once.
 - A decline is refused first if that truck isn't on the road, and then for want of hauls. Trucks are numbered as they join the road, and their numbers never start again. `decline` with a number over 2^56 isn't a command.
 - A fetch is refused for the first of these that's true: no bunch has the tag, it's already on main, no hauls are left, main has no room for that bunch's train, or another train is in the way. The last names the bunch that would have to leave the line first.

@@ -56,6 +56,7 @@ Bunches run from left to right, and `o` is room for one more. `02Lt` is bunch 2,
 - **Ripening.** A bunch is turning at age 12, ripe at 24, and spoiled at 36, when it's cut down. Each hour it ages by one, and by one more for each ripe bunch next to it on its cable, coupled or not.
 - **Picking.** Each hour the pickers bring a green bunch to one of the field lines, and hang it if there's room.
 - **The shed.** A train is unloaded from its head, until a bunch fits no open order, and only a docked truck's order is open. That one stays on main. A bunch goes on the truck that wants it and leaves soonest.
+- **Crewmates.** Nothing comes back from the shed, so a line that would pack a bunch is refused if another player has played a line of moves since you were last sent a map. That costs nothing, and you get the map as it now is. Any map counts, even a trial's or that refusal's, but news, the forecast and the tally don't. Any line played on another connection counts, whatever its moves or its player's name. The game's own refusals come first. Hours don't count, so ripening or spoiling can still change what your line packs.
 - **The road.** Up to three trucks wait there in line, for as long as it takes, and the map lists them below the docked ones. Each hour one joins if there's room. Then the first one docks, if the gate is open and any of the three docks is free.
 - **Trucks.** Each wants two to four bunches, and stays 20 to 30 hours from when it docks. It leaves as soon as it's full. If it leaves short, the crew's streak ends.
 - **Stopping.** To stop without losing your streak, shut the gate and fill the trucks that are still docked, since those can still be missed. The clock, the pickers and the ripening go on, and the road waits for `gate open`.

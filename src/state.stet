@@ -10,8 +10,13 @@ import ./rulebook
 import ./wording
 import ./yard { Yard }
 
-// There's no game only until the first start has saved one.
-pub type State { saved_game: Game? = none, pub readonly news: News = News.new() }
+pub type State {
+  saved_game: Game? = none,  // There's none only until the first start has saved one.
+  pub readonly news: News = News.new(),
+
+  // Its only row is at 0. No connection outlasts the server, so it needn't be saved.
+  line_count: store.Table<Int, Int, store.Unsaved> = store.Table(),
+}
 
 pub State is store.Tables
 
@@ -35,6 +40,17 @@ pub fn State.game(self) -> edit Game {
   game
 }
 
+// How many lines of moves the crew has played since the server started.
+fn State.lines_played(self) -> Int { @line_count.get(0) else 0 }
+
+// The game as it's been saved, and the count of lines at the same moment.
+pub data Snapshot { game: Game, lines_played: Int }
+
+pub fn current() -> Snapshot {
+  state = database.state()
+  Snapshot { game: state.game(), lines_played: state.lines_played() }
+}
+
 // A saved game carries on with its own seed.
 pub fn begin_game(seed: Int) {
   database.change(rules.no_caller(), (state, _) => {
@@ -55,11 +71,15 @@ pub fn pass_hour() {
   })
 }
 
-// What a line of moves did, the yard as it left it, and the item of news that tells of it.
-pub data Played { events: List<Event>, yard: Yard, news_number: Int }
+// What a line of moves did, the yard and the count as it left them, and the news that tells of it.
+pub data Played { events: List<Event>, yard: Yard, lines_played: Int, news_number: Int }
 
-// Returns once the moves are on disk.
-pub fn play(name: Str, line: [Move]) -> Played {
+// The line is legal, but it would pack a bunch, and the player's map is older than the latest line.
+pub data CrewMoved {}
+
+// Returns once the moves are on disk. `lines_at_map` is how many lines had been played when the
+// player was last sent a map.
+pub fn play(name: Str, line: [Move], lines_at_map: Int) -> Played {
   claim if succeeds {
     any was: Yard { rulebook.is_line(was, line, result.events, result.yard) }
   }
@@ -76,9 +96,17 @@ pub fn play(name: Str, line: [Move]) -> Played {
     }
 
     gate_before = state.game().yard.shed.gate
+    packed_before = state.game().yard.shed.packed
     events = state.game().play(line)
+
+    // This comes after the game's own refusals, and failing discards the moves.
+    has_packed = state.game().yard.shed.packed != packed_before
+    if has_packed and state.lines_played() != lines_at_map { fail CrewMoved {} }
+
+    lines_played = state.lines_played() + 1
+    state.line_count.put(0, lines_played)
     news = wording.crew_news(name, events, gate_before, state.game().yard.shed.gate)
     news_number = state.news.post(news)
-    Played { events, yard: state.game().yard, news_number }
+    Played { events, yard: state.game().yard, lines_played, news_number }
   })
 }

@@ -10,9 +10,10 @@ import ./forecast
 import ./game { Game, Refused }
 import ./moves { Move }
 import ./protocol
-import ./state { database }
+import ./state { CrewMoved, database }
 import ./view
 import ./wording
+import ./yard { Yard }
 
 const max_line_size = 1_024
 
@@ -28,8 +29,12 @@ pub const options: listener.Options = listener.Options {
   limits: tasks.Limits { cpu: :per_slice(10s), memory: 4 << 20 },
 }
 
-// `seen` is the last item of news that the player has had, or has chosen to skip.
-type Player { name: Text, seen: Int, hears_news: Bool = true }
+type Player {
+  name: Text,
+  seen: Int,  // the last item of news that they've had, or have chosen to skip
+  hears_news: Bool = true,
+  lines_at_map: Int = 0,  // how many lines the crew had played when their last map was drawn
+}
 
 pub fn handle_connection(edit connection: listener.Connection) {
   // The game is only changed in answer to a line, and each line is answered once, as it was read.
@@ -56,9 +61,7 @@ pub fn handle_connection(edit connection: listener.Connection) {
 
   connection.idle_timeout = forever  // A player may only watch. TCP keepalive drops a dead one.
   var player = Player { name, seen: database.state().news.latest() }
-  connection.send(
-    "Welcome to the crew, {name}. Type help for the rules.\n{view.look(current_game().yard)}\n\n"
-  )
+  connection.send("Welcome to the crew, {name}. Type help for the rules.\n{player.look()}\n\n")
   var allowance = rate_limit.Bucket.full(pace, Clock.monotonic())
   loop {
     wait_for_turn(edit connection, edit allowance)
@@ -109,15 +112,15 @@ fn Player.respond(edit self, request: protocol.Request) -> Text {
   // Nothing else that a player can ask for changes the game, not even a trial.
   claim before saved_state.Database.change(_, _, _) { request is :play(_) }
   claim never uses saved_state.Database.change except [state.play]
-  claim before state.play(_, moves) { request is :play(line) and moves == line }
+  claim before state.play(_, moves, _) { request is :play(line) and moves == line }
   claim state.play.calls.size == if request is :play(_) { 1 } else { 0 }
 
   match request {
-    :look => view.look(current_game().yard)
-    :forecast => show_forecast(current_game())
-    :tally => view.tally(current_game().yard)
+    :look => @look()
+    :forecast => show_forecast(state.current().game)
+    :tally => view.tally(state.current().game.yard)
     :play(line) => @play(line)
-    :rehearse(line) => rehearse(current_game(), line)
+    :rehearse(line) => @rehearse(line)
     :hear_news(is_on) => {
       @hears_news = is_on
       if is_on { "News is on." } else { "News is off." }
@@ -127,7 +130,16 @@ fn Player.respond(edit self, request: protocol.Request) -> Text {
   }
 }
 
-fn current_game() -> Game { database.state().game() }
+// Every map is drawn here. The yard and the count have to come from the same state.
+fn Player.draw_map(edit self, yard: Yard, lines_played: Int) -> Text {
+  @lines_at_map = lines_played
+  view.look(yard)
+}
+
+fn Player.look(edit self) -> Text {
+  now = state.current()
+  @draw_map(now.game.yard, now.lines_played)
+}
 
 fn show_forecast(game: Game) -> Text {
   shed = game.yard.shed
@@ -135,12 +147,14 @@ fn show_forecast(game: Game) -> Text {
 }
 
 // Plays the moves on a copy of the game, which is then dropped.
-fn rehearse(take game: Game, line: [Move]) -> Text {
+fn Player.rehearse(edit self, line: [Move]) -> Text {
+  now = state.current()
+  var game = copy now.game
   events = game.play(line) catch refused { return wording.refused(line, refused) }
   """
     Only a trial. This is what would happen:
     {wording.events(events)}
-    {view.look(game.yard)}
+    {@draw_map(game.yard, now.lines_played)}
     {show_forecast(game)}
     """
 }
@@ -148,14 +162,19 @@ fn rehearse(take game: Game, line: [Move]) -> Text {
 fn Player.play(edit self, line: [Move]) -> Text {
   // The line is played once, as it was given, and the only map that's drawn is the saved one.
   claim state.play.calls.size == 1
-  claim before state.play(_, moves) { moves == line }
+  claim before state.play(_, moves, _) { moves == line }
   claim before view.look(shown) {
-    any state.play(_, _) returned saved { identical(shown, saved.yard) }
+    if state.play failed CrewMoved(_) {
+      last state.current returned now and identical(shown, now.game.yard)
+    } else {
+      any state.play(_, _, _) returned saved { identical(shown, saved.yard) }
+    }
   }
 
-  played = state.play(@name, line) catch e {
+  played = state.play(@name, line, @lines_at_map) catch e {
     return match e {
       Refused(refused) => wording.refused(line, refused)
+      CrewMoved(_) => "No: the crew has moved since your last map. Nothing moved.\n{@look()}"
       error.Error(failure) => report_unsaved(failure)
     }
   }
@@ -163,7 +182,7 @@ fn Player.play(edit self, line: [Move]) -> Text {
   // The reply comes after any earlier news, and takes the place of the player's own item.
   earlier = @take_news(played.news_number - 1)
   @seen = played.news_number
-  "{earlier}{wording.events(played.events)}\n{view.look(played.yard)}"
+  "{earlier}{wording.events(played.events)}\n{@draw_map(played.yard, played.lines_played)}"
 }
 
 fn report_unsaved(failure: error.Error) -> Text {

@@ -26,6 +26,8 @@ pub const help: Str = """
     look (l), forecast (f), tally, news on|off, help, quit
   In fetch, couple and uncouple, you can type a bunch as the map shows it: 07Lg.
   A train of any length takes one haul, and the crew gets two more each hour.
+  A line that would pack a bunch is refused if another player has played a line
+  of moves since your last map. That costs nothing, and you get the new map.
   Up to three trucks wait in line on the road, and one docks each hour if a dock
   is free. Only then is its order open, and its stay starts. To stop without
   losing your streak, shut the gate and fill the trucks that are still docked.
