@@ -1,8 +1,8 @@
 // These tests run the real main on a simulated network, disk and clock.
 import tasks
 import server/scenarios {
-  checkpoint, close, kill, power_loss, send_sigterm, set_disk_fault, start, wait, write_bytes,
-  write_bytes_until,
+  becomes_true, checkpoint, close, kill, power_loss, send_sigterm, set_disk_fault, start, wait,
+  write_bytes, write_bytes_until,
 }
 import ./forecast
 import ./game { Game }
@@ -865,5 +865,104 @@ test "when two players would pack at once, one does and the other gets the map t
     expect replies[1 - winner] == "{crew_moved}\n{map}"
     expect send("third", "look") == map and map.contains("Hauls: 10 of 12.")
     expect send("third", "tally").contains(" + 1 packed + ")
+  })
+}
+
+test "a crewmate's free move counts, whatever their name, and with my news off" {
+  name = each("bob", "ann")
+  with_server(() => {
+    join("ann")
+    _ = send("bob", name)
+    for line in ["news off", "fetch 2"] { _ = send("ann", line) }
+    _ = send("bob", "set shed")
+    expect send("ann", "push") == "{crew_moved}\n{map_after(["fetch 2", "set shed"])}"
+  })
+}
+
+test "a line that packs nothing is played after a crewmate's, and its map counts" {
+  with_ann_and_bob(() => {
+    _ = send("bob", "fetch 1")
+    expect send("ann", "fetch 2; push a").contains("Hauled 01Mt from main to spur a.\nHour 10.")
+    expect send("ann", "push shed")
+      .starts_with("Packed 02Lt on truck 1, which still wants St Sr Mt.\nHour 10. Hauls: 8 of 12.")
+  })
+}
+
+test "a look or a trial lets me pack after a crewmate's move" {
+  line = each("look", "", "try push shed")
+  with_ann_and_bob(() => {
+    _ = send("bob", "fetch 1")
+    _ = send("ann", line)
+    expect send("ann", "push shed")
+      .starts_with("Packed 01Mt on truck 1, which still wants St Sr Lt.\nHour 10. Hauls: 10 of 12.")
+  })
+}
+
+test "a reply with no map doesn't let me pack after a crewmate's move" {
+  with_ann_and_bob(() => {
+    _ = send("bob", "fetch 1")
+    for line in ["forecast", "tally", "fetch 42", "try fetch 42"] { _ = send("ann", line) }
+    expect send("ann", "help").contains("A line that would pack a bunch is refused if another")
+    expect send("ann", "push shed").starts_with(crew_moved)
+  })
+}
+
+test "the game's own refusal comes before the one for a crewmate's move" {
+  with_ann_and_bob(() => {
+    _ = send("bob", "fetch 1; fetch 6; push a")
+    expect send("ann", "push shed") == "No: can't push, as no open order wants 06Sg. Nothing moved."
+  })
+}
+
+test "an hour doesn't stop me from packing, and nor does a crewmate's refused line or trial" {
+  with_ann_and_bob(() => {
+    _ = send("ann", "fetch 2")
+    for line in ["fetch 42", "try fetch 1"] { _ = send("bob", line) }
+    wait(hour)
+    expect send("ann", "push shed")
+      .starts_with("Packed 02Lt on truck 3, which still wants Sg Mt Lt.\nHour 11. Hauls: 11 of 12.")
+  })
+}
+
+test "a line that the disk didn't take doesn't stop me from packing" {
+  player = each("ann", "bob")
+  fault = each(scenarios.DiskFault.full, :error)
+  with_ann_and_bob(() => {
+    _ = send("ann", "fetch 2")
+    set_disk_fault(fault)
+    expect not send(player, "set b").contains("Hauls: ")
+    set_disk_fault(:ok)
+    wait(hour)
+    expect send("ann", "push shed").starts_with("Packed 02Lt")
+  })
+}
+
+test "a crewmate's move still counts after the disk has failed, and once it has left the news" {
+  scenarios.run(
+    main,
+    settings: ["--listen", "127.0.0.1:8090", "--hour", "1s", "--seed", "1"],
+    () => {
+      for player in ["ann", "bob"] {
+        join(player)
+        _ = send(player, "news off")
+      }
+
+      _ = send("bob", "set b")
+      set_disk_fault(:error)
+      wait(2s)
+      set_disk_fault(:ok)
+      wait(210s)
+      line = "feed east; push shed"
+      expect becomes_true(100s, () => send("bob", "try {line}").contains("Packed"))
+      expect send("ann", line).starts_with(crew_moved)
+    },
+  )
+}
+
+test "a map counts for the lines that were sent along with the one that it answers" {
+  with_ann_and_bob(() => {
+    _ = send("bob", "fetch 1")
+    replies = send("ann", "push shed\npush shed")
+    expect replies.starts_with(crew_moved) and replies.contains("\n\nPacked 01Mt")
   })
 }

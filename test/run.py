@@ -11,9 +11,9 @@ PORT = int(os.environ["PORT"])
 
 
 @contextmanager
-def server(*flags):
+def server(*flags, data="data"):
     command = [os.environ["PROGRAM"], "--listen", f"127.0.0.1:{PORT}", *flags]
-    process = subprocess.Popen(command, stdout=subprocess.PIPE)
+    process = subprocess.Popen(command, stdout=subprocess.PIPE, env={**os.environ, "DATA": data})
     try:
         assert process.stdout.readline().startswith(b"listening on")
         yield process
@@ -68,6 +68,16 @@ with server("--hour", "1h", "--seed", "1"):
 
 with server("--hour", "1h"):
     assert Player("ann").ask("look") == yard
+
+# A large crew sends the longest line that would pack, and all but one get the map that it left.
+with server("--hour", "1h", "--seed", "1", data="packing"):
+    crew = [Player(f"player{number}") for number in range(200)]
+    for player in crew:
+        player.send(("set b;" * 167 + "feed east; push shed").ljust(1024))
+    replies = [player.reply() for player in crew]
+    refusal = "No: the crew has moved since your last map. Nothing moved.\n"
+    assert replies.count(refusal + crew[0].ask("look")) == 199
+    assert " + 1 packed + " in crew[0].ask("tally")
 
 # Lines that arrive together are all played, even if their sender doesn't wait for the replies.
 with server("--hour", "1h"):
