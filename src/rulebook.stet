@@ -359,6 +359,14 @@ pub spec fn is_stuck_at(before: Yard, line: [Move], index: Int, reason: Refusal)
   }
 }
 
+// The whole line can be played, and that would pack a bunch.
+pub spec fn would_pack(before: Yard, line: [Move]) -> Bool {
+  any after: Yard {
+    after.shed.packed != before.shed.packed
+      and any events: List<Event> { is_line(before, line, events, after) }
+  }
+}
+
 // ## Hours
 
 // An hour ages each cable's bunches, takes the spoiled ones off and leaves the rest in order. The

@@ -31,8 +31,21 @@ pub State is saved_state.Stored {
 
       // Whatever is saved follows from the last save by the rulebook.
       proved require tx.skips_proof or (after.saved_game is some(later) and later.follows(earlier))
+
+      // So an old map can't pass for a new one.
+      proved require tx.skips_proof or counts_moves(before, after)
     }
   }
+}
+
+// The count of lines never falls, and it rises if anything but an hour has changed the yard.
+spec fn counts_moves(before: State, after: State) -> Bool {
+  is_moved = before.saved_game is some(earlier)
+    and after.saved_game is some(later)
+    and later.yard.hour == earlier.yard.hour
+    and not identical(later.yard, earlier.yard)
+  added = (after.line_count.row(0) else 0) - (before.line_count.row(0) else 0)
+  added >= if is_moved { 1 } else { 0 }
 }
 
 pub fn State.game(self) -> edit Game {
@@ -93,6 +106,24 @@ pub fn play(name: Str, line: [Move], lines_at_map: Int) -> Played {
         and state.saved_game is some(now)
         and rulebook.is_line(was.yard, line, result.events, now.yard)
         and identical(result.yard, now.yard)
+    }
+
+    // Nothing is packed if any line has been played since the player's map.
+    claim if succeeds and (old state).lines_played() != lines_at_map {
+      old state.saved_game is some(was) and result.yard.shed.packed == was.yard.shed.packed
+    }
+
+    // Every line counts, and its own map is up to date.
+    claim if succeeds {
+      state.lines_played() == (old state).lines_played() + 1
+        and result.lines_played == state.lines_played()
+    }
+
+    // A line is only refused for the crew's moves if there were some, and it's legal and packs.
+    claim if fails CrewMoved(_) {
+      (old state).lines_played() != lines_at_map
+        and old state.saved_game is some(was)
+        and rulebook.would_pack(was.yard, line)
     }
 
     gate_before = state.game().yard.shed.gate

@@ -52,6 +52,18 @@ pub fn handle_connection(edit connection: listener.Connection) {
     after protocol.parse(_) returned some(_) { Player.respond called }
   }
 
+  // Every map counts, and a line is judged by the last one.
+  claim never uses view.look except [Player.draw_map]
+  claim before state.play(_, _, lines_at_map) {
+    last Player.draw_map(_, _, lines_played) returned _ and lines_at_map == lines_played
+  }
+
+  // A map's count comes from the state that was last read or saved.
+  claim before Player.draw_map(_, _, lines_played) {
+    (last state.current returned now and lines_played == now.lines_played)
+      or (last state.play returned saved and lines_played == saved.lines_played)
+  }
+
   connection.send("THE BANANA CABLEWAY\nWhat's your name?\n\n")
   connection.mark_idle()
 
@@ -64,6 +76,8 @@ pub fn handle_connection(edit connection: listener.Connection) {
   connection.send("Welcome to the crew, {name}. Type help for the rules.\n{player.look()}\n\n")
   var allowance = rate_limit.Bucket.full(pace, Clock.monotonic())
   loop {
+    invariant last Player.draw_map(_, _, count) returned _ and player.lines_at_map == count
+
     wait_for_turn(edit connection, edit allowance)
     request = protocol.parse(player.read_line(edit connection))
     reply = if request is some(known) {
@@ -114,6 +128,17 @@ fn Player.respond(edit self, request: protocol.Request) -> Text {
   claim never uses saved_state.Database.change except [state.play]
   claim before state.play(_, moves, _) { request is :play(line) and moves == line }
   claim state.play.calls.size == if request is :play(_) { 1 } else { 0 }
+
+  // A line is judged by the map before it, and only a map brings the player up to date.
+  claim before state.play(_, _, lines_at_map) {
+    lines_at_map == old @lines_at_map and not Player.draw_map called
+  }
+
+  claim if Player.draw_map called {
+    last Player.draw_map(_, _, lines_played) returned _ and @lines_at_map == lines_played
+  } else {
+    @lines_at_map == old @lines_at_map
+  }
 
   match request {
     :look => @look()
