@@ -371,11 +371,14 @@ test "a restart ignores --seed" {
   })
 }
 
-test "a move whose sync fails isn't confirmed, and isn't called refused" {
+const unsure = "Unsure: that may or may not have been saved. "
+  + "Wait until another hour has passed, and look before you send it again."
+
+test "a move whose sync fails isn't confirmed or called refused, and I'm told to wait an hour" {
   with_server(() => {
     join("ann")
     set_disk_fault(:error)
-    expect send("ann", "feed").starts_with("Unsure:")
+    expect send("ann", each("feed", "fetch 2; push shed")) == unsure
   })
 }
 
