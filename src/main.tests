@@ -969,3 +969,73 @@ test "a map counts for the lines that were sent along with the one that it answe
     expect replies.starts_with(crew_moved) and replies.contains("\n\nPacked 01Mt")
   })
 }
+
+// Returns the latest hour that any map or news in this text shows.
+fn latest_hour(text: Str) -> Int? {
+  text.split_text("Hour ").filter_map(rest => rest.cut('.').0.to_int()).max()
+}
+
+type Stop = crash | power_cut | shutdown
+
+fn restart_with_ann(stop: Stop) {
+  match stop {
+    :crash => kill()
+    :power_cut => power_loss()
+    :shutdown => send_sigterm()
+  }
+
+  start([])
+  close("ann")
+  join("ann")
+}
+
+type Mishap = restart(Stop) | wait_an_hour | crew_plays
+type Mishaps = List<Mishap> where it.size <= 4
+
+fn go_through(mishaps: [Mishap]) {
+  for mishap in mishaps {
+    match mishap {
+      :restart(stop) => restart_with_ann(stop)
+      :wait_an_hour => wait(hour)
+      :crew_plays => _ = send("ann", "gate open")
+    }
+  }
+}
+
+test "once I've seen a later hour, an unsure line stays played or unplayed" (
+  while_failing: Mishaps,
+  afterward: Mishaps,
+  last_stop: Stop,
+) {
+  with_server(() => {
+    join("ann")
+    set_disk_fault(:error)
+    expect send("ann", "fetch 2; push shed") == unsure
+    go_through(while_failing)
+    expect latest_hour(send("ann", "look")) == 10
+
+    set_disk_fault(:ok)
+    wait(hour)
+    map = send("ann", "look")
+    expect latest_hour(map) == 11
+
+    go_through(afterward + [:restart(last_stop)])
+    expect send("ann", "look").contains("-02L") == map.contains("-02L")
+  })
+}
+
+test "an hour that was saved just before my unsure line isn't told after it, as if it settled it" {
+  // The clock starts a little before the scene does, so one of these meets the hour's sync.
+  early = Duration.from_ms(each(0..100))
+  with_server(() => {
+    since = checkpoint()
+    join("ann")
+    set_disk_fault(:error_after(1))
+    wait(hour - early - Duration.from_ms(checkpoint().at - since.at))
+    heard = write_bytes_until("ann", "fetch 2; push shed\n", 1s, _ => false).body
+    if heard.cut_text("Unsure:") is (before, some(after)) {
+      expect latest_hour(after) is none
+      expect latest_hour(send("ann", "look")) == (latest_hour(before) else 10)
+    }
+  })
+}

@@ -1,49 +1,9 @@
 #!/usr/bin/env python3
-"""Checks the built server on real sockets. The test runner sets PROGRAM and PORT."""
-import os
+"""Checks the built server on real sockets."""
 import re
-import socket
-import subprocess
 import time
-from contextlib import contextmanager
 
-PORT = int(os.environ["PORT"])
-
-
-@contextmanager
-def server(*flags, data="data"):
-    command = [os.environ["PROGRAM"], "--listen", f"127.0.0.1:{PORT}", *flags]
-    process = subprocess.Popen(command, stdout=subprocess.PIPE, env={**os.environ, "DATA": data})
-    try:
-        assert process.stdout.readline().startswith(b"listening on")
-        yield process
-    finally:
-        process.kill()
-        process.wait()
-
-
-class Player:
-    def __init__(self, name):
-        self.socket = socket.create_connection(("127.0.0.1", PORT), timeout=30)
-        self.lines = self.socket.makefile()
-        self.reply()
-        assert self.ask(name).startswith("Welcome")
-
-    def send(self, line):
-        self.socket.sendall(f"{line}\n".encode())
-
-    def reply(self):
-        text = ""
-        while (line := self.lines.readline()) != "\n":
-            assert line, "the server closed the connection"
-            if not line.startswith("* "):
-                text += line
-        return text
-
-    def ask(self, line):
-        self.send(line)
-        return self.reply()
-
+from harness import Player, server
 
 # A large crew races for the same hauls, and a kill loses none of the moves that were confirmed.
 with server("--hour", "1h", "--seed", "1"):
