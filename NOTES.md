@@ -16,6 +16,7 @@
 10. Nothing is packed for a truck on the road.
 11. A fetch costs exactly one haul and leaves the named bunch on main, or else it's refused and changes nothing.
 12. No line of mine packs a bunch if another player has played since my last map, even when we send at the same moment. With nobody else playing, no line is refused for that.
+13. Once I've seen a later hour than the one in which my line got `Unsure:`, that line stays played or unplayed.
 
 ## Other rules that a player would notice
 - The clock runs whether or not anyone is connected, and stops while the server is down. A restart begins the saved hour afresh.
@@ -32,7 +33,7 @@
 - A fetch looks for its bunch where the line's earlier moves have left it. Its reply and its news are those of any haul.
 - A tag's letters must be a size and then `g`, `t` or `r`, or the line isn't a command. A refusal gives just the tag's number.
 - `gate shut` and `gate open` get the same reply even if the gate already was so. Opening it docks nobody until the next hour.
-- A reply that begins with `Unsure:` means that the disk failed partway, and the moves may have been saved.
+- Any news that's waiting is sent before an `Unsure:` reply, so an hour that the news tells of after it does settle the line.
 - While the game can't be saved, moves are refused and no hour passes.
 - Tags run from 1 to 99, and then start again.
 - A bunch is picked at an age from 0 to 8. In an hour, bunches ripen and spoil first, then one is picked, then trucks leave, then one joins the road, and then one docks. So the place that a docking frees on a full road is taken an hour later.

@@ -61,6 +61,8 @@ Bunches run from left to right, and `o` is room for one more. `02Lt` is bunch 2,
 - **Trucks.** Each wants two to four bunches, and stays 20 to 30 hours from when it docks. It leaves as soon as it's full. If it leaves short, the crew's streak ends.
 - **Stopping.** To stop without losing your streak, shut the gate and fill the trucks that are still docked, since those can still be missed. The clock, the pickers and the ripening go on, and the road waits for `gate open`.
 
+A reply that begins with `Unsure:` means that the disk failed partway, and your line may have been saved even if the map doesn't show it. Wait until another hour has passed, and then look: from then on, the line stays played or unplayed. With the news off, look once straight away to learn which hour it is, since your last map may be from an earlier one.
+
 ## What's proved
 
 src/rulebook.stet says what a move and an hour may do. **Every save after a game's first is proved to follow from the one before,** by one hour that brings what the seed decides, by one line of legal moves, or by no change. That covers any code that saves, so these hold of the saved game.
@@ -97,3 +99,4 @@ These are proved too.
 - Random games against a separate model, with lines of up to 300 moves, check the moves, the hours and the tally again, and that forecasts come true, for the bunches and for the road.
 - Other tests cover a new game's opening, a game that was saved before there was a road, reading commands and tags, the map, the wording, the news, and the limits on a connection.
 - The whole server is run on a simulated disk and network, to check that hours pass, that players who act at once get whole turns, that a confirmed line survives a crash, and that a shutdown leaves no saved line unanswered on a healthy disk.
+- That a later hour settles an `Unsure:` line is tested there too, and on the built server with syncs and truncations that fail. That script needs strace, and is skipped without it.

@@ -977,50 +977,58 @@ fn latest_hour(text: Str) -> Int? {
 
 type Stop = crash | power_cut | shutdown
 
-fn restart_with_ann(stop: Stop) {
+fn stop_server(stop: Stop) {
   match stop {
     :crash => kill()
     :power_cut => power_loss()
     :shutdown => send_sigterm()
   }
 
-  start([])
   close("ann")
-  join("ann")
 }
 
-type Mishap = restart(Stop) | wait_an_hour | crew_plays
-type Mishaps = List<Mishap> where it.size <= 4
-
-fn go_through(mishaps: [Mishap]) {
-  for mishap in mishaps {
-    match mishap {
-      :restart(stop) => restart_with_ann(stop)
-      :wait_an_hour => wait(hour)
-      :crew_plays => _ = send("ann", "gate open")
-    }
-  }
-}
+type Wait = an_hour | another_line
+type Waits = List<Wait> where it.size <= 3
+type Stops = List<Stop> where 1 <= it.size <= 3
 
 test "once I've seen a later hour, an unsure line stays played or unplayed" (
-  while_failing: Mishaps,
-  afterward: Mishaps,
-  last_stop: Stop,
+  while_failing: Waits,
+  later_stops: Stops,
 ) {
+  early_stop: Stop? = each(none, :crash, :power_cut, :shutdown)
   with_server(() => {
     join("ann")
     set_disk_fault(:error)
     expect send("ann", "fetch 2; push shed") == unsure
-    go_through(while_failing)
+    for step in while_failing {
+      if step is :an_hour { wait(hour) } else { _ = send("ann", "gate open") }
+    }
+
     expect latest_hour(send("ann", "look")) == 10
+    if early_stop is some(stop) {
+      stop_server(stop)
+
+      // The store won't open until it can sync what it has read.
+      since = checkpoint()
+      start([])
+      expect since.exit_codes() == [1]
+    }
 
     set_disk_fault(:ok)
+    if early_stop is not none {
+      start([])
+      join("ann")
+    }
+
     wait(hour)
     map = send("ann", "look")
     expect latest_hour(map) == 11
-
-    go_through(afterward + [:restart(last_stop)])
-    expect send("ann", "look").contains("-02L") == map.contains("-02L")
+    for stop in later_stops {
+      stop_server(stop)
+      start([])
+      join("ann")
+      expect send("ann", "look") == map
+    }
   })
 }
 

@@ -200,7 +200,7 @@ fn Player.play(edit self, line: [Move]) -> Text {
     return match e {
       Refused(refused) => wording.refused(line, refused)
       CrewMoved(_) => "No: the crew has moved since your last map. Nothing moved.\n{@look()}"
-      error.Error(failure) => report_unsaved(failure)
+      error.Error(failure) => @report_unsaved(failure)
     }
   }
 
@@ -210,13 +210,17 @@ fn Player.play(edit self, line: [Move]) -> Text {
   "{earlier}{wording.events(played.events)}\n{@draw_map(played.yard, played.lines_played)}"
 }
 
-fn report_unsaved(failure: error.Error) -> Text {
+fn Player.report_unsaved(edit self, failure: error.Error) -> Text {
   Log.line("can't save a line of moves: {failure}")
   if failure.had_no_effect() {
     return "No: the game can't be saved just now. Nothing moved."
   }
 
-  "Unsure: that may or may not have been saved. Look before you send it again."
+  // The line may be on the disk, for a restart to find, until the next save settles it. So an hour
+  // that came before the line mustn't be told after this reply.
+  earlier = @take_news(database.state().news.latest())
+  advice = "Wait until another hour has passed, and look before you send it again."
+  "{earlier}Unsure: that may or may not have been saved. {advice}"
 }
 
 pub fn send_goodbye(socket: net.Conn, reason: listener.EndReason) {
