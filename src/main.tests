@@ -382,6 +382,9 @@ test "a move whose sync fails isn't confirmed or called refused, and I'm told to
   })
 }
 
+const too_slow = "No: that took too long. "
+  + "You have five minutes to give a name, and 30 seconds to finish a line.\n\n"
+
 test "a stranger has five minutes to give a name, and a player may stay silent for good" {
   with_server(() => {
     join("ann")
@@ -390,8 +393,11 @@ test "a stranger has five minutes to give a name, and a player may stay silent f
     wait(290s)
     expect not write_bytes("stranger", "", 1s).is_closed()
     wait(15s)
-    expect write_bytes("stranger", "", 1s).is_closed()
+    reply = write_bytes("stranger", "", 1s)
+    expect reply.bytes() == too_slow and reply.is_closed()
     expect send("ann", "look").starts_with("Hour 15.")
+    wait(10m)
+    expect send("ann", "look").starts_with("Hour 25.")
   })
 }
 
@@ -399,11 +405,12 @@ test "a line that takes over 30 seconds closes the connection, and isn't played"
   with_server(() => {
     join("ann")
     before = send("ann", "look")
-    _ = write_bytes("ann", "feed east", 1s)
+    _ = write_bytes("ann", each("feed east", "fetch 2; pu"), 1s)
     wait(25s)
     expect not write_bytes("ann", "", 1s).is_closed()
     wait(5s)
-    expect write_bytes("ann", "", 1s).is_closed()
+    reply = write_bytes("ann", "", 1s)
+    expect reply.bytes() == too_slow and reply.is_closed()
 
     join("bo")
     expect send("bo", "look") == before
