@@ -1054,3 +1054,39 @@ test "an hour that was saved just before my unsure line isn't told after it, as 
     }
   })
 }
+
+type Typing = Int where 0 <= it <= 1_024
+type Seconds = Int where 0 <= it < 60
+
+// What ends a connection that's partway through a line, and the last thing that it's sent.
+table Ending | last_words: Str {
+  silence    | too_slow
+  overflow   | "No: that line is too long.\n\n"
+  shutdown   | goodbye
+}
+
+test "wherever I've got to in my name or a line, the server says why before it hangs up" (
+  has_name: Bool,
+  delay: Seconds,  // The hour's news may come before the typing, or in the middle of it.
+  typed: Typing,
+) {
+  ending = each(Ending.all)
+  with_server(() => {
+    if has_name { join("ann") }
+    wait(1s * delay)
+    _ = write_bytes("ann", "fetch 2;".pad_end(1_024)[..typed], 1s)
+    if ending is :shutdown { send_sigterm() }
+    more = if ending is :overflow { "x".repeat(1_030) } else { "" }
+    heard = write_bytes_until("ann", more, 301s, _ => false)
+
+    if has_name and typed == 0 and ending is :silence {
+      expect not heard.is_closed() and not heard.body.contains("No:")
+    } else {
+      expect heard.body.ends_with(ending.last_words) and heard.is_closed()
+    }
+
+    start([])
+    join("bob")
+    expect send("bob", "try push") == "No: can't push, as main is empty. Nothing moved."
+  })
+}
