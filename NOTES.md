@@ -21,8 +21,8 @@
 ## Other rules that a player would notice
 - The clock runs whether or not anyone is connected, and stops while the server is down. A restart begins the saved hour afresh.
 - Everyone who reaches the port is trusted crew. There's one plantation and one tally, and a name is only a label.
-- A name is 1 to 16 ASCII letters or digits, and two players may share one. A bad name, or five minutes without one, closes the connection. After that a player may stay silent for good.
-- Commands ignore case. A line over 1,024 bytes closes the connection, and so does one that takes over 30 seconds to arrive. A line that never gets its end isn't played.
+- A name is 1 to 16 ASCII letters or digits, and two players may share one. A bad name, or five minutes without one, gets a `No:` that says why, and closes the connection. After that a player may stay silent for good.
+- Commands ignore case. A line over 1,024 bytes gets a `No:` that says why and closes the connection, and so does one that takes over 30 seconds to arrive. A line that never gets its end isn't played.
 - After a burst of 50 lines, a connection is slowed to ten a second. The limit is for each connection, and not each address. If the server stops meanwhile, the lines that are still waiting aren't played, and the player is told that it's stopping.
 - Lines that are sent together may be answered together, so a crash can leave several saved and unanswered.
 - A refusal begins with `No:` and costs nothing. A push to the shed is refused if its first bunch fits no order.

@@ -29,6 +29,8 @@ pub const options: listener.Options = listener.Options {
   limits: tasks.Limits { cpu: :per_slice(10s), memory: 4 << 20 },
 }
 
+const time_limits = "You have five minutes to give a name, and 30 seconds to finish a line."
+
 type Player {
   name: Text,
   seen: Int,  // the last item of news that they've had, or have chosen to skip
@@ -228,6 +230,7 @@ pub fn send_goodbye(socket: net.Conn, reason: listener.EndReason) {
     :full => _ = Net.write(socket, "The server is full. Try again later.\n\n")
     :draining => _ = Net.write(socket, "The server is stopping. The game is saved.\n\n")
     :too_long => _ = Net.write(socket, "No: that line is too long.\n\n")
-    :idle | :stopped(_) | :closed | :aborted => {}
+    :idle => _ = Net.write(socket, "No: that took too long. {time_limits}\n\n")
+    :stopped(_) | :closed | :aborted => {}
   }
 }
