@@ -84,3 +84,13 @@ test "a crew that shuts the gate and fills the docked trucks can stop, and keep 
   for _ in 0..1_440 { _ = game.pass_hour() }
   expect (game.yard.shed.streak, game.yard.shed.missed) == (stopped.streak, stopped.missed)
 }
+
+test "a docked truck may want a size that neither hangs nor is picked before it leaves" {
+  game = Game.new(12517)
+  truck = game.yard.shed.trucks[0]
+  expect truck.wanted.any(kind => kind.size is :small)
+  expect Line.all.all(line => game.yard.bunches(line).all(bunch => bunch.size is not :small))
+  for ahead in 0..truck.hours_left {
+    expect arrivals.draw(game.seed, game.yard.hour + ahead).pick?.size != :small
+  }
+}

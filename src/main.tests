@@ -1090,3 +1090,18 @@ test "wherever I've got to in my name or a line, the server says why before it h
     expect send("bob", "try push") == "No: can't push, as main is empty. Nothing moved."
   })
 }
+
+test "help warns that a shut gate can't save the streak from an order that can't be filled" {
+  scenarios.run(
+    main,
+    settings: ["--listen", "127.0.0.1:8090", "--hour", "1m", "--seed", "12517"],
+    () => {
+      join("ann")
+      expect send("ann", "gate shut").contains("h and wants St Sr Mt\n  Truck 2 ")
+      expect send("ann", "decline 1").starts_with("No: can't decline 1")
+      help = send("ann", "help").replace("\n", " ")
+      expect help.contains("Some orders can't be filled, and a docked truck can't be declined")
+      expect help.contains("a shut gate keeps the streak only if every docked truck gets filled")
+    },
+  )
+}
