@@ -487,3 +487,13 @@ pub proof fn a_shut_gate_keeps_the_streak(before: Yard, arrived: Arrivals, after
     (after.shed.streak, after.shed.missed) == (before.shed.streak, before.shed.missed)
   }
 }
+
+// A docked truck can't be declined, and the gate doesn't hold it. So an hour keeps the streak just
+// when no docked truck's time is up.
+pub proof fn an_unfilled_truck_ends_the_streak(before: Yard, arrived: Arrivals, after: Yard) {
+  require is_hour(before, arrived, after)
+
+  claim every truck in before.shed.trucks { not is_legal(before, :decline(truck.number)) }
+  claim after.shed.streak
+    == if before.shed.trucks.any(truck => truck.hours_left == 1) { 0 } else { before.shed.streak }
+}
