@@ -59,7 +59,7 @@ Bunches run from left to right, and `o` is room for one more. `02Lt` is bunch 2,
 - **Crewmates.** Nothing comes back from the shed, so a line that would pack a bunch is refused if another player has played a line of moves since you were last sent a map. That costs nothing, and you get the map as it now is. Any map counts, even a trial's or that refusal's, but news, the forecast and the tally don't. Any line played on another connection counts, whatever its moves or its player's name. The game's own refusals come first. Hours don't count, so ripening or spoiling can still change what your line packs.
 - **The road.** Up to three trucks wait there in line, for as long as it takes, and the map lists them below the docked ones. Each hour one joins if there's room. Then the first one docks, if the gate is open and any of the three docks is free.
 - **Trucks.** Each wants two to four bunches, and stays 20 to 30 hours from when it docks. It leaves as soon as it's full. If it leaves short, the crew's streak ends.
-- **Stopping.** To stop without losing your streak, shut the gate and fill the trucks that are still docked, since those can still be missed. The clock, the pickers and the ripening go on, and the road waits for `gate open`.
+- **Stopping.** To stop, shut the gate. Some orders can't be filled, and a docked truck can't be declined, so a shut gate keeps the streak only if every docked truck gets filled. The clock, the pickers and the ripening go on, and the road waits for `gate open`.
 
 A reply that begins with `Unsure:` means that the disk failed partway, and your line may have been saved even if the map doesn't show it. Wait until another hour has passed, and then look: from then on, the line stays played or unplayed. With the news off, look once straight away to learn which hour it is, since your last map may be from an earlier one.
 
@@ -71,7 +71,7 @@ src/rulebook.stet says what a move and an hour may do. **Every save after a game
 - **Fetching.** A fetch costs exactly one haul, and moves just the named bunch's train, to the back of main from a field line or to its head from a spur. It sets that line's switch, and leaves the other alone. It never takes a train past another.
 - **The shed.** Each bunch that it takes closes one open request for its size and ripeness at that moment, on the docked truck that wants it and leaves soonest. Nothing is packed for a truck on the road. Nothing else changes an order's wants, until its truck's time is up or it's declined.
 - **The road.** Trucks dock in the order that they joined, one an hour at most, with the wants and the stay that they had on the road, and never through a shut gate. The first one does dock whenever the gate is open and an hour finds a dock free. A truck leaves the road only by docking, or by a `decline` that names it.
-- **The gate.** Only a `gate` move changes it. While it's shut and the docks are empty, no hour misses an order or ends the streak.
+- **The gate.** Only a `gate` move changes it. While it's shut and the docks are empty, no hour misses an order or ends the streak. But a docked truck can't be declined, and ends the streak if its time runs out, even behind a shut gate.
 - **Every bunch.** The number picked equals those hanging, packed and spoiled. No bunch hangs twice, none comes back once it's gone, and no two hanging bunches share a tag.
 - **Ripening.** An hour adds one to each bunch's age, and one for each ripe neighbor, and cuts down exactly those that reach 36. Nothing else changes a bunch's age, and nothing changes its size.
 - **Hauls.** A haul costs one, and takes one whole train, or at the shed, as much of it as is wanted. A decline costs two. An hour gives back two, up to twelve.

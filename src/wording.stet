@@ -29,8 +29,9 @@ pub const help: Str = """
   A line that would pack a bunch is refused if another player has played a line
   of moves since your last map. That costs nothing, and you get the new map.
   Up to three trucks wait in line on the road, and one docks each hour if a dock
-  is free. Only then is its order open, and its stay starts. To stop without
-  losing your streak, shut the gate and fill the trucks that are still docked.
+  is free. Only then is its order open, and its stay starts. To stop, shut the
+  gate. Some orders can't be filled, and a docked truck can't be declined, so a
+  shut gate keeps the streak only if every docked truck gets filled.
   """
 
 // A haul says where it went, so the switches are mentioned only if nothing else happened.
