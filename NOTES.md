@@ -1,7 +1,7 @@
 # Notes
 
 ## Open questions
-- **What should `fetch` do when another train hangs between the named one and main?** The ticket lists no refusal for that, and says that only the named train moves. But it would have to pass the other train, which rules 1 and 2 forbid. So it's refused, as in `No: can't fetch 3, as bunch 2 is in the way. Nothing moved.` The ticket's four reasons come first, so this is only said of a fetch that they'd let through.
+None.
 
 ## Rules that must always hold
 1. Bunches on one cable never change order, and no cable holds more than it has room for.
