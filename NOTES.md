@@ -1,7 +1,7 @@
 # Notes
 
 ## Open questions
-None.
+- **Should `Unsure:` say which hour it is?** A player with the news off may have last seen hour 10, get `Unsure:` in hour 11, and take the next map's hour 11 for the later hour that settles it. The ticket gives the reply's exact words, so it doesn't, and README.md tells such a player to look once straight away.
 
 ## Rules that must always hold
 1. Bunches on one cable never change order, and no cable holds more than it has room for.

@@ -83,14 +83,14 @@ These are proved too.
 - A delivery reports the truck that got each bunch, and what that truck still wants.
 - The moves that were read from a player's line are the ones that are played, once, and the map for the reply is drawn from the yard that was saved. No other command saves anything, not even `try`.
 - No line packs a bunch if another line has been played since its player's last map was drawn. A line is only refused for that if it's legal and would pack, and another has been played.
- at most. A truck wants two to four bunches, none of them spoiled, and stays 20 to 30 hours.
+- A bunch is picked at an age of 8 at most. A truck wants two to four bunches, none of them spoiled, and stays 20 to 30 hours.
 
 ### Where the proofs stop
 - They start from the moves that a line was read as, and end before anything is put into words or drawn.
-- They don't cover how the server passes a refusal on. It's only tested that a player gets the rules' own reason, and that the server doesn't refuse a legal line that it could have saved.
+- They don't cover how the server passes a refusal on. It's only tested that a player gets the rules' own reason, and that the server refuses a legal line only because the crew has moved or it can't be saved.
 - They don't cover what `try` or `forecast` shows. It's only tested that those match what would really happen.
 - They count a map when it's drawn. It's only tested that it's then sent, and that it shows all the lines that had been played.
- at its word: that changes run one at a time, that one which fails saves nothing, and that what's saved is read back.
+- They take Stet's store at its word: that changes run one at a time, that one which fails saves nothing, and that what's saved is read back.
 - The rulebook and the code share the tables in src/layout.stet, so a wrong capacity, or a switch that led to the wrong line, would be in both. The model in the tests has its own.
 - They cover calls that return. A counter that overflowed would panic, and that change wouldn't be saved.
 - They don't cover a damaged save. A game is checked as it's read from disk: its counts must add up, no cable may be overfull, its trucks must be in order, and no bunch may hang twice or be too old.
