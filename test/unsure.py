@@ -61,6 +61,7 @@ for restarts_first in [False, True]:
             assert hour(ann) == unsure_hour, "an hour passed on a failing disk"
             if restarts_first:
                 process.kill()
+                process.wait()  # strace hangs if it's stopped while the server is still dying.
         if not restarts_first:
             settled = is_played_after(unsure_hour, ann)
 
