@@ -9,7 +9,7 @@ A shunting puzzle that never stops. Pickers hang banana bunches on overhead cabl
 
 Connect with any line-by-line client, such as `nc 127.0.0.1 9000`, give a name, and type `help`.
 
-`--hour 20s` sets how long a plantation hour lasts, and `--seed N` decides what a new game brings. The game is saved in the folder that DATA names, or else in data/. A game from before there was a road still opens, but once it's been played on, the older program can't read it. There are no passwords, so anyone who can reach the port can play.
+`--hour 20s` sets how long a plantation hour lasts, and `--seed N` decides what a new game brings. It's ignored once a game has been saved. The game is saved in the folder that DATA names, or else in data/. A game from before there was a road still opens, with an empty road, an open gate and none declined, but once it's been played on, the older program can't read it. There are no passwords, so anyone who can reach the port can play.
 
 ## Playing
 
@@ -55,13 +55,13 @@ Bunches run from left to right, and `o` is room for one more. `02Lt` is bunch 2,
 - **Hauls.** A train of any length takes one haul, and needs room for all of it. The crew gets two hauls an hour, and can save up twelve. Switches, couplings and the gate are free.
 - **Ripening.** A bunch is turning at age 12, ripe at 24, and spoiled at 36, when it's cut down. Each hour it ages by one, and by one more for each ripe bunch next to it on its cable, coupled or not.
 - **Picking.** Each hour the pickers bring a green bunch to one of the field lines, and hang it if there's room.
-- **The shed.** A train is unloaded from its head, until a bunch fits no open order, and only a docked truck's order is open. That one stays on main. A bunch goes on the truck that wants it and leaves soonest.
+- **The shed.** A train is unloaded from its head, until a bunch fits no open order, and only a docked truck's order is open. That one stays on main, and blocks those behind it. A bunch goes on the truck that wants it and leaves soonest.
 - **Crewmates.** Nothing comes back from the shed, so a line that would pack a bunch is refused if another player has played a line of moves since you were last sent a map. That costs nothing, and you get the map as it now is. Any map counts, even a trial's or that refusal's, but news, the forecast and the tally don't. Any line played on another connection counts, whatever its moves or its player's name. The game's own refusals come first. Hours don't count, so ripening or spoiling can still change what your line packs.
 - **The road.** Up to three trucks wait there in line, for as long as it takes, and the map lists them below the docked ones. Each hour one joins if there's room. Then the first one docks, if the gate is open and any of the three docks is free.
 - **Trucks.** Each wants two to four bunches, and stays 20 to 30 hours from when it docks. It leaves as soon as it's full. If it leaves short, the crew's streak ends.
 - **Stopping.** To stop, shut the gate. Some orders can't be filled, and a docked truck can't be declined, so a shut gate keeps the streak only if every docked truck gets filled. The clock, the pickers and the ripening go on, and the road waits for `gate open`.
 
-A reply that begins with `Unsure:` means that the disk failed partway, and your line may have been saved even if the map doesn't show it. Wait until another hour has passed, and then look: from then on, the line stays played or unplayed. With the news off, look once straight away to learn which hour it is, since your last map may be from an earlier one.
+A refusal begins with `No:` and costs nothing. A reply that begins with `Unsure:` means that the disk failed partway, and your line may have been saved even if the map doesn't show it. Wait until another hour has passed, and then look: from then on, the line stays played or unplayed. With the news off, look once straight away to learn which hour it is, since your last map may be from an earlier one.
 
 ## What's proved
 
