@@ -6,7 +6,7 @@ import server/scenarios {
 }
 import ./forecast
 import ./game { Game }
-import ./protocol
+import ./sample_games { accepts, game_at }
 import ./view
 
 with scenarios
@@ -243,13 +243,6 @@ test "a saved game can be looked at after a restart on a full disk" {
   })
 }
 
-// Plays the line on a game in memory, and returns whether it was accepted.
-fn Game.accepts(edit self, typed: Str) -> Bool {
-  some(:play(line)) = protocol.parse(typed) else panic("that isn't a line of moves")
-  _ = @play(line) catch _ { return false }
-  true
-}
-
 fn expect_shows(player: Str, game: Game) {
   expect send(player, "look") == view.look(game.yard)
   expect send(player, "tally") == view.tally(game.yard)
@@ -284,7 +277,7 @@ test "through hours, trials and crashes, the server shows what a game in memory 
     for step in steps {
       match step {
         :play(typed) => {
-          is_accepted = game.accepts(typed.text)
+          is_accepted = accepts(edit game, typed.text)
           reply = send("ann", typed.text)
           expect if is_accepted {
             reply.ends_with(view.look(game.yard))
@@ -320,7 +313,7 @@ test "the line with the most moves is saved to its last one" {
     start([])
     join("bo")
     var game = Game.new(1)
-    expect game.accepts(line) and game.yard.hauls == 9
+    expect accepts(edit game, line) and game.yard.hauls == 9
     expect_shows("bo", game)
   })
 }
@@ -342,7 +335,7 @@ test "lines that race each other and the clock are played whole, in some order" 
       for turn in order {
         if turn == 3 {
           _ = game.pass_hour()
-        } else if not (game.accepts(lines[turn])
+        } else if not (accepts(edit game, lines[turn])
             and replies[turn].ends_with(view.look(game.yard))) {
           return false
         }
@@ -365,9 +358,7 @@ test "a restart ignores --seed" {
     start(["--listen", "127.0.0.1:8090", "--hour", "1m", "--seed", "2"])
     wait(hour + 1s)
     join("ann")
-    var game = Game.new(1)
-    _ = game.pass_hour()
-    expect_shows("ann", game)
+    expect_shows("ann", game_at(11))
   })
 }
 
@@ -453,7 +444,7 @@ fn free_lines(count: Size) -> List<Text> {
 
 fn map_after(lines: [Text]) -> Text {
   var game = Game.new(1)
-  for line in lines { expect game.accepts(line) }
+  for line in lines { expect accepts(edit game, line) }
   view.look(game.yard)
 }
 
@@ -817,7 +808,7 @@ fn Crew.expect_map(edit self, seat: Seat, reply: Str, shown: Game) {
 fn Crew.play(edit self, seat: Seat, plan: Plan) {
   reply = send(seat.name, plan.text)
   var next = copy @game
-  if not next.accepts(plan.text) {
+  if not accepts(edit next, plan.text) {
     expect reply.starts_with("No: can't ") and reply.lines().size == 1
     return
   }
@@ -840,7 +831,7 @@ test "a legal line is refused just when it would pack on a map that a crewmate h
         :rehearse(plan) => {
           reply = send(seat.name, "try {plan.text}")
           var trial = copy crew.game
-          if trial.accepts(plan.text) { crew.expect_map(seat, reply, trial) }
+          if accepts(edit trial, plan.text) { crew.expect_map(seat, reply, trial) }
         }
         :look => crew.expect_map(seat, send(seat.name, "look"), crew.game)
         :ask(aside) => _ = send(seat.name, aside.text)

@@ -1,5 +1,6 @@
 import ./forecast { outlooks, waits }
 import ./game { Game }
+import ./sample_games { game_at, pass_hours_until }
 
 fn game_in_play() -> Game {
   var game = Game.new(1)
@@ -22,12 +23,6 @@ test "the map shows trains, free hooks, the switches and the orders" {
       Truck 1 leaves in 24h and wants St Sr Mt Lt
       Truck 2 leaves in 27h and wants Mg Mr Lr
     """
-}
-
-fn game_at(hour: Size) -> Game {
-  var game = Game.new(1)
-  while game.yard.hour < hour { _ = game.pass_hour() }
-  game
 }
 
 test "the map lists the road in order, below the docked trucks" {
@@ -70,7 +65,7 @@ test "a strip of 40 hours is whole, and one of 41 is cut" {
 test "a shut gate shows on the map, and the forecast has no truck dock through it" {
   var game = Game.new(1)
   _ = game.play([:set_gate(:shut)])
-  for _ in 10..13 { _ = game.pass_hour() }
+  pass_hours_until(edit game, 13)
   expect look(game.yard).contains("\n  shed     --[ 2 trucks ] gate shut\n")
 
   strip = "{".".repeat(40)}>"

@@ -2,10 +2,11 @@ import ./arrivals { Arrivals, Order, Pick }
 import ./bunch { Kind }
 import ./game { Game }
 import ./protocol
+import ./sample_games { game_at, moves_in, pass_hours_until }
 
 // Returns what a player is told of a line that they type.
 fn Game.answer(edit self, typed: Str) -> Text {
-  some(:play(line)) = protocol.parse(typed) else panic("that isn't a line of moves")
+  line = moves_in(typed)
   events(@play(line) catch why { return refused(line, why) })
 }
 
@@ -82,8 +83,8 @@ test "the hour's news tells what spoiled, what was picked, and which trucks left
 
 // Returns what's said of trucks as this hour begins, in a game where nobody moves.
 fn truck_news(hour: Size) -> Text {
-  var game = Game.new(1), happened = List<Happening>()
-  while game.yard.hour < hour { happened = game.pass_hour() }
+  var game = game_at(hour - 1)
+  happened = game.pass_hour()
   hour_news(game.yard, happened).lines()[1..].join("\n")
 }
 
@@ -111,14 +112,8 @@ test "when one truck joins and another docks, the news tells of both, in that or
     """
 }
 
-fn game_with_full_road() -> Game {
-  var game = Game.new(1)
-  for _ in 10..14 { _ = game.pass_hour() }
-  game
-}
-
 test "a decline is refused first for a truck that isn't on the road, and then for want of hauls" {
-  var game = game_with_full_road()
+  var game = game_at(14)
   _ = game.answer("feed east; push a; pull; push; pull; push; pull; push; pull; push; pull")
   expect game.answer("decline 4")
     == "No: can't decline 4, as that takes 2 hauls and the crew has 1. Nothing moved."
@@ -136,16 +131,16 @@ test "a truck past 99 is declined by its whole number, even with the last two ha
 }
 
 test "a refused line leaves the gate, the road and the hauls as they were" {
-  var game = game_with_full_road()
+  var game = game_at(14)
   expect game.answer("gate shut; decline 4; decline 1")
     == "No: can't decline 1, as truck 1 isn't on the road. Nothing moved."
-  expect game == game_with_full_road()
+  expect game == game_at(14)
 }
 
 test "what only a truck on the road wants is refused at the shed" {
   var game = Game.new(1)
   _ = game.answer("gate shut")
-  for _ in 10..13 { _ = game.pass_hour() }
+  pass_hours_until(edit game, 13)
   expect kinds(game.yard.shed.road[0].wanted).starts_with("Sg")
   expect game.answer("feed west; push a; feed; push shed")
     == "No: can't push, as no open order wants 06Sg. Nothing moved."
