@@ -4,49 +4,27 @@ import server/scenarios {
   becomes_true, checkpoint, close, kill, power_loss, send_sigterm, set_disk_fault, start, wait,
   write_bytes, write_bytes_until,
 }
-import ./forecast
 import ./game { Game }
 import ./sample_games { accepts, game_at }
+import ./scenes/harness {
+  expect_shows, flags, hour, join, listen, map_after, restart_and_rejoin, send, start_and_rejoin,
+  Stop, stop_server, wait_hours, with_ann_and_bob, with_server,
+}
 import ./view
 
 with scenarios
 
-// An hour is long enough here that none passes unless a test waits for it.
-const hour = 1m
-
-fn with_server(scenario: fn()) {
-  scenarios.run(
-    main,
-    settings: ["--listen", "127.0.0.1:8090", "--hour", "1m", "--seed", "1"],
-    scenario,
-  )
-}
-
-// Sends a line on the player's connection, which stays open, and returns the reply without news.
-fn send(player: Str, line: Str) -> Text {
-  received = write_bytes(player, "{line}\n", 1s).bytes().utf8_lossy()
-  received.lines().filter(each_line => not each_line.starts_with("* ")).join("\n").trim_end()
-}
-
-fn listen(player: Str) -> Text { write_bytes(player, "", 1s).bytes().utf8_lossy() }
-
-fn join(player: Str) {
-  expect send(player, player).contains("Welcome to the crew, {player}.")
-}
-
 test "the clock runs with nobody connected, and carries on after a power failure" {
   with_server(() => {
-    wait(hour * 3 + 1s)
+    wait_hours(3)
     join("ann")
     before = send("ann", "look")
     expect before.starts_with("Hour 13.") and before.contains("01")
 
-    power_loss()
-    start([])
-    join("bo")
-    expect send("bo", "look") == before
+    restart_and_rejoin(:power_cut, "ann")
+    expect send("ann", "look") == before
     wait(hour)
-    expect send("bo", "look").starts_with("Hour 14.")
+    expect send("ann", "look").starts_with("Hour 14.")
   })
 }
 
@@ -95,15 +73,14 @@ test "a line with a move that's refused does nothing at all" {
 }
 
 test "when two players want the last room in a spur, one gets it and the other moves nothing" {
-  with_server(() => {
-    for player in ["ann", "bo"] { join(player) }
+  with_ann_and_bob(() => {
     expect send("ann", "feed east; push c").contains("Hauls: 10 of 12.")
 
     replies = simulate(
       only: [],
       () => tasks.all(
         () => send("ann", "feed east; push c"),
-        () => send("bo", "feed west; push c"),
+        () => send("bob", "feed west; push c"),
       ),
     )
     expect replies.0.contains("spur c is full") != replies.1.contains("spur c is full")
@@ -128,22 +105,18 @@ test "moves that can't be saved aren't shown, and no hour passes meanwhile" {
 
 // This runs many times, with a crash, a power loss or a bad disk at each write and sync in turn.
 test "whatever fails, a line happens whole or not at all, and a confirmed one is kept" {
-  scenarios.run(
-    main,
-    settings: ["--listen", "127.0.0.1:8090", "--hour", "24h", "--seed", "1"],
-    () => {
-      join("ann")
-      before = send("ann", "look")
-      received = simulate(() => send("ann", "feed east; push b"))
-      (reply, _) = received.cut_text("\n\n")  // A shutdown's goodbye may follow.
+  with_server(hour_length: 24h, () => {
+    join("ann")
+    before = send("ann", "look")
+    received = simulate(() => send("ann", "feed east; push b"))
+    (reply, _) = received.cut_text("\n\n")  // A shutdown's goodbye may follow.
 
-      join("bo")
-      after = send("bo", "look")
-      if reply.contains("Hauled") { expect reply.ends_with(after) }
-      if reply.starts_with("No:") { expect after == before }
-      expect after == before or after.contains("Hauls: 10 of 12.")
-    },
-  )
+    join("bob")
+    after = send("bob", "look")
+    if reply.contains("Hauled") { expect reply.ends_with(after) }
+    if reply.starts_with("No:") { expect after == before }
+    expect after == before or after.contains("Hauls: 10 of 12.")
+  })
 }
 
 test "a trial shows the map and the forecast that the moves would give, and changes nothing" {
@@ -159,43 +132,40 @@ test "a trial shows the map and the forecast that the moves would give, and chan
 }
 
 test "the rest of the crew hears of a move, and everyone hears of the hour" {
-  with_server(() => {
-    for player in ["ann", "bo"] { join(player) }
+  with_ann_and_bob(() => {
     expect not write_bytes("ann", "feed east\n", 1s).bytes().contains("* ")
-    expect listen("bo") == "* ann: Hauled 02Lt from east to main.\n"
+    expect listen("bob") == "* ann: Hauled 02Lt from east to main.\n"
 
     wait(hour)
     heard = listen("ann")
     expect heard.starts_with("* Hour 11. Hauls: 12.") and heard.contains("\n* Truck 3 is here for ")
-    expect listen("bo") == heard
+    expect listen("bob") == heard
   })
 }
 
 test "a player can turn the news off, and doesn't get what they skipped" {
-  with_server(() => {
-    for player in ["ann", "bo"] { join(player) }
-    expect send("bo", "news off") == "News is off."
+  with_ann_and_bob(() => {
+    expect send("bob", "news off") == "News is off."
     _ = send("ann", "set b")
-    expect listen("bo") == ""
+    expect listen("bob") == ""
 
-    expect send("bo", "news on") == "News is on."
+    expect send("bob", "news on") == "News is on."
     _ = send("ann", "set c")
-    expect listen("bo") == "* ann: Set the yard switch to spur c.\n"
+    expect listen("bob") == "* ann: Set the yard switch to spur c.\n"
   })
 }
 
 test "players who move at once each hear of the other's move exactly once" {
-  with_server(() => {
-    for player in ["ann", "bo"] { join(player) }
-    (ann, bo) = simulate(
+  with_ann_and_bob(() => {
+    (ann, bob) = simulate(
       only: [],
       () => tasks.all(
         () => write_bytes("ann", "set b\n", 1s).bytes().utf8_lossy(),
-        () => write_bytes("bo", "set c\n", 1s).bytes().utf8_lossy(),
+        () => write_bytes("bob", "set c\n", 1s).bytes().utf8_lossy(),
       ),
     )
-    expect (ann.count("* bo: "), ann.count("* ann: ")) == (1, 0)
-    expect (bo.count("* ann: "), bo.count("* bo: ")) == (1, 0)
+    expect (ann.count("* bob: "), ann.count("* ann: ")) == (1, 0)
+    expect (bob.count("* ann: "), bob.count("* bob: ")) == (1, 0)
   })
 }
 
@@ -212,10 +182,9 @@ test "a flood of lines is slowed to ten a second, and every one is answered" {
 }
 
 test "a long line of free moves is one line of news" {
-  with_server(() => {
-    for player in ["ann", "bo"] { join(player) }
+  with_ann_and_bob(() => {
     _ = send("ann", "{"couple 3 8;".repeat(90)} uncouple 2")
-    expect listen("bo") == "* ann: Uncoupled 02Lt.\n"
+    expect listen("bob") == "* ann: Uncoupled 02Lt.\n"
   })
 }
 
@@ -237,19 +206,9 @@ test "a saved game can be looked at after a restart on a full disk" {
     before = send("ann", "look")
     send_sigterm()
     set_disk_fault(:full)
-    start([])
-    join("bo")
-    expect send("bo", "look") == before
+    start_and_rejoin("ann")
+    expect send("ann", "look") == before
   })
-}
-
-fn expect_shows(player: Str, game: Game) {
-  expect send(player, "look") == view.look(game.yard)
-  expect send(player, "tally") == view.tally(game.yard)
-
-  shed = game.yard.shed
-  expect send(player, "forecast")
-    == view.forecast(shed.trucks, forecast.waits(shed), forecast.outlooks(game))
 }
 
 table Typed | text: Str {
@@ -265,7 +224,7 @@ table Typed | text: Str {
   open      | "gate open"
 }
 
-type Step = play(Typed) | rehearse(Typed) | hour | crash | power_cut
+type Step = play(Typed) | rehearse(Typed) | hour | restart(Stop)
 type Steps = List<Step> where it.size <= 12
 
 test "through hours, trials and crashes, the server shows what a game in memory does" (
@@ -290,12 +249,7 @@ test "through hours, trials and crashes, the server shows what a game in memory 
           wait(hour)
           _ = game.pass_hour()
         }
-        :crash | :power_cut => {
-          if step is :crash { kill() } else { power_loss() }
-          start([])
-          close("ann")
-          join("ann")
-        }
+        :restart(stop) => restart_and_rejoin(stop, "ann")
       }
 
       expect_shows("ann", game)
@@ -309,18 +263,16 @@ test "the line with the most moves is saved to its last one" {
     line = "feed;{"set b;".repeat(168)}push c;feed"
     expect line.size == 1_024 and send("ann", line).starts_with("Hauled")
 
-    power_loss()
-    start([])
-    join("bo")
+    restart_and_rejoin(:power_cut, "ann")
     var game = Game.new(1)
     expect accepts(edit game, line) and game.yard.hauls == 9
-    expect_shows("bo", game)
+    expect_shows("ann", game)
   })
 }
 
 test "lines that race each other and the clock are played whole, in some order" {
   lines = ["feed east; push b", "feed west; push c", "feed east; push a; pull a"]
-  players = ["ann", "bo", "cy"]
+  players = ["ann", "bob", "cy"]
   with_server(() => {
     since = checkpoint()
     for player in players { join(player) }
@@ -355,8 +307,8 @@ fn orders_of(turns: [Int]) -> List<List<Int>> {
 
 test "a restart ignores --seed" {
   with_server(() => {
-    start(["--listen", "127.0.0.1:8090", "--hour", "1m", "--seed", "2"])
-    wait(hour + 1s)
+    start(flags(seed: 2))
+    wait_hours(1)
     join("ann")
     expect_shows("ann", game_at(11))
   })
@@ -403,19 +355,18 @@ test "a line that takes over 30 seconds closes the connection, and isn't played"
     reply = write_bytes("ann", "", 1s)
     expect reply.bytes() == too_slow and reply.is_closed()
 
-    join("bo")
-    expect send("bo", "look") == before
+    join("bob")
+    expect send("bob", "look") == before
   })
 }
 
 test "a line that's cut off by a dropped connection isn't played" {
-  with_server(() => {
-    for player in ["ann", "bo"] { join(player) }
-    before = send("bo", "look")
+  with_ann_and_bob(() => {
+    before = send("bob", "look")
     _ = write_bytes("ann", "feed east;", 1s)
     close("ann")
     wait(1s)
-    expect send("bo", "look") == before
+    expect send("bob", "look") == before
   })
 }
 
@@ -442,12 +393,6 @@ fn free_lines(count: Size) -> List<Text> {
   })
 }
 
-fn map_after(lines: [Text]) -> Text {
-  var game = Game.new(1)
-  for line in lines { expect accepts(edit game, line) }
-  view.look(game.yard)
-}
-
 type Backlog = Int where 0 <= it <= 150
 type Milliseconds = Int where 0 <= it <= 3_000
 
@@ -467,9 +412,8 @@ test "whenever a shutdown comes, a player hears of each line that was saved, and
     )
     expect heard.body.ends_with(goodbye) and heard.is_closed()
 
-    start([])
-    join("bo")
-    expect send("bo", "look") == map_after(lines[..heard.body.count("Hauls: ")])
+    start_and_rejoin("ann")
+    expect send("ann", "look") == map_after(lines[..heard.body.count("Hauls: ")])
   })
 }
 
@@ -483,9 +427,8 @@ test "a crash keeps the first of the lines that were sent together, and all that
     kill()
 
     set_disk_fault(:ok)
-    start([])
-    join("bo")
-    after = send("bo", "look")
+    start_and_rejoin("ann")
+    after = send("ann", "look")
     maps = List.filled_by(lines.size + 1, played => map_after(lines[..played]))
     expect maps.find(after) is some(saved) and saved > 0 and saved >= answered
   })
@@ -496,48 +439,37 @@ const saved_before_the_road = embed "../test/saved_before_the_road/"
 
 test "a game that was saved before there was a road opens as it was, and carries on" {
   paths = saved_before_the_road.map(((name, _)) => "data/{name}")
-  scenarios.run(
-    main,
-    settings: ["--listen", "127.0.0.1:8090", "--hour", "1m"],
-    files: List.filled_by(paths.size, at => (paths[at][..], saved_before_the_road[at].1)),
-    () => {
-      join("ann")
-      expect send("ann", "look") == """
-        Hour 14. Hauls: 12 of 12. Orders filled: 0, with 0 in a row.
-          east     --08Lg--05Mt--04Mt--03Mt--02Lt-->+
-          west     --10Sg--09Lg--07Lt--06Sg--01Mt-- |
-                 +----------------------------------+
-          main   +>---o-----o-----o-----o-----o---->+
-                 +----------------------------------+
-          spur a +>---o-----o-----o-----o----]
-          spur b   ---o-----o-----o----]
-          spur c   ---o-----o----]
-          shed     --[ 3 trucks ]
-          Truck 1 leaves in 20h and wants St Sr Mt Lt
-          Truck 2 leaves in 23h and wants Mg Mr Lr
-          Truck 3 leaves in 17h and wants Sg Mt Lt Lt
-        """
-      expect send("ann", "tally")
-        .starts_with("Orders: 0 filled, 0 missed, 0 declined, 3 open, 0 on the road.")
+  files = List.filled_by(paths.size, at => (paths[at][..], saved_before_the_road[at].1))
+  with_server(seed: none, files: files, () => {
+    join("ann")
+    expect send("ann", "look") == """
+      Hour 14. Hauls: 12 of 12. Orders filled: 0, with 0 in a row.
+        east     --08Lg--05Mt--04Mt--03Mt--02Lt-->+
+        west     --10Sg--09Lg--07Lt--06Sg--01Mt-- |
+               +----------------------------------+
+        main   +>---o-----o-----o-----o-----o---->+
+               +----------------------------------+
+        spur a +>---o-----o-----o-----o----]
+        spur b   ---o-----o-----o----]
+        spur c   ---o-----o----]
+        shed     --[ 3 trucks ]
+        Truck 1 leaves in 20h and wants St Sr Mt Lt
+        Truck 2 leaves in 23h and wants Mg Mr Lr
+        Truck 3 leaves in 17h and wants Sg Mt Lt Lt
+      """
+    expect send("ann", "tally")
+      .starts_with("Orders: 0 filled, 0 missed, 0 declined, 3 open, 0 on the road.")
 
-      wait(hour)
-      power_loss()
-      start([])
-      join("bo")
-      after = send("bo", "look")
-      expect after.starts_with("Hour 15.")
-      expect after.ends_with("\n  Truck 4 is on the road, will stay 26h and wants St Sr Mg Lr")
-    },
-  )
+    wait(hour)
+    restart_and_rejoin(:power_cut, "ann")
+    after = send("ann", "look")
+    expect after.starts_with("Hour 15.")
+    expect after.ends_with("\n  Truck 4 is on the road, will stay 26h and wants St Sr Mg Lr")
+  })
 }
 
-// The server begins at hour 10.
-fn wait_hours(count: Int) { wait(hour * count + 1s) }
-
 test "a decline can be tried, and then played, heard and tallied" {
-  with_server(() => {
-    wait_hours(4)
-    for player in ["ann", "bo"] { join(player) }
+  with_ann_and_bob(at_hour: 14, () => {
     before = send("ann", "look")
     trial = send("ann", "try decline 5")
     expect trial.contains("Hauls: 10 of 12.") and not trial.contains("Truck 5")
@@ -551,22 +483,20 @@ test "a decline can be tried, and then played, heard and tallied" {
         Truck 4 is on the road, will stay 28h and wants Mg Lg Lr Lr
         Truck 6 is on the road, will stay 23h and wants Sg Lg Lg
       """)
-    expect listen("bo") == "* ann: Declined truck 5.\n"
+    expect listen("bob") == "* ann: Declined truck 5.\n"
     expect send("ann", "tally")
       .starts_with("Orders: 0 filled, 0 missed, 1 declined, 3 open, 2 on the road.\n")
 
     wait(hour)
-    expect listen("bo")
+    expect listen("bob")
       .ends_with("* Truck 7 is on the road, will stay 26h and wants St Sr Mg Lr.\n")
   })
 }
 
 test "when two players decline the same truck at once, the crew pays once" {
-  with_server(() => {
-    wait_hours(4)
-    for player in ["ann", "bo"] { join(player) }
+  with_ann_and_bob(at_hour: 14, () => {
     replies =
-      simulate(only: [], () => tasks.map(["ann", "bo"], player => send(player, "decline 5")))
+      simulate(only: [], () => tasks.map(["ann", "bob"], player => send(player, "decline 5")))
     expect replies.count(reply => reply.starts_with("Declined truck 5.")) == 1
     expect replies.has("No: can't decline 5, as truck 5 isn't on the road. Nothing moved.")
     expect send("ann", "look").contains("Hauls: 10 of 12.")
@@ -579,19 +509,18 @@ test "a shut gate outlasts a crash, and once it's opened the trucks dock one an 
     expect send("ann", "gate shut").starts_with("Shut the gate.\nHour 10. Hauls: 12 of 12.")
     kill()
     start([])
-    for _ in 10..100 { wait(hour) }
-    wait(1s)
+    wait_hours(90)
 
-    join("bo")
-    tally = send("bo", "tally")
+    join("bob")
+    tally = send("bob", "tally")
     expect tally.starts_with("Orders: 0 filled, 2 missed, 0 declined, 0 open, 3 on the road.\n")
     expect tally.contains("Bunches: 42 picked")
 
-    reply = send("bo", "gate open")
+    reply = send("bob", "gate open")
     expect reply.starts_with("Opened the gate.\nHour 100.") and reply.contains("--[ 0 trucks ]\n")
     for (number, stay) in [(3, 20), (4, 28), (5, 25)] {
       wait(hour)
-      heard = listen("bo")
+      heard = listen("bob")
       expect heard.starts_with("* Hour {98 + number}.") and heard.count("is here") == 1
       expect heard.contains("* Truck {number} is here for {stay}h")
     }
@@ -599,18 +528,16 @@ test "a shut gate outlasts a crash, and once it's opened the trucks dock one an 
 }
 
 test "the crew hears once of a gate that was left changed, after any hauls and declines" {
-  with_server(() => {
-    wait_hours(4)
-    for player in ["ann", "bo"] { join(player) }
+  with_ann_and_bob(at_hour: 14, () => {
     _ = send("ann", "gate shut; feed east; gate open; decline 6; gate shut")
-    expect listen("bo") == """
+    expect listen("bob") == """
       * ann: Hauled 02Lt from east to main.
       * ann: Declined truck 6.
       * ann: Shut the gate.\n
       """
 
     _ = send("ann", "gate open; feed west; gate shut")
-    expect listen("bo") == "* ann: Hauled 01Mt from west to main.\n"
+    expect listen("bob") == "* ann: Hauled 01Mt from west to main.\n"
   })
 }
 
@@ -621,10 +548,9 @@ test "a line of free moves is heard as its last, and then the gate if that's sti
     ("gate shut; gate open; set b", "* ann: Set the yard switch to spur b.\n"),
     ("gate open", "* ann: Opened the gate.\n"),
   )
-  with_server(() => {
-    for player in ["ann", "bo"] { join(player) }
+  with_ann_and_bob(() => {
     _ = send("ann", typed)
-    expect listen("bo") == heard
+    expect listen("bob") == heard
   })
 }
 
@@ -643,19 +569,17 @@ test "the clock stops while the server is down, and a restart begins the saved h
 }
 
 test "one connection's flood doesn't slow another" {
-  with_server(() => {
-    for player in ["ann", "bo"] { join(player) }
+  with_ann_and_bob(() => {
     _ = write_bytes("ann", "tally\n".repeat(200), 1s)
-    reply = write_bytes_until("bo", "tally\n".repeat(40), 1s, _ => false)
+    reply = write_bytes_until("bob", "tally\n".repeat(40), 1s, _ => false)
     expect reply.body.count("Bunches: ") == 40
   })
 }
 
 test "a fetch is answered and heard like any haul, and sets the field switch" {
-  with_server(() => {
-    for player in ["ann", "bo"] { join(player) }
+  with_ann_and_bob(() => {
     reply = send("ann", "fetch 1")
-    expect listen("bo") == "* ann: Hauled 01Mt from west to main.\n"
+    expect listen("bob") == "* ann: Hauled 01Mt from west to main.\n"
 
     map = send("ann", "look")
     expect reply == "Hauled 01Mt from west to main.\n{map}" and map.contains("Hauls: 11 of 12.")
@@ -697,16 +621,13 @@ test "a fetch from a spur joins the head of main, sets only the yard switch, and
     expect send("ann", "feed east; push b; set a; feed west; fetch 2")
       .ends_with("\nHauled 02Lt from spur b to main.\n{map}")
 
-    kill()
-    start([])
-    join("bo")
-    expect send("bo", "look") == map
+    restart_and_rejoin(:crash, "ann")
+    expect send("ann", "look") == map
   })
 }
 
 test "a fetch that's only tried, or is refused, changes nothing and isn't news" {
-  with_server(() => {
-    for player in ["ann", "bo"] { join(player) }
+  with_ann_and_bob(() => {
     before = send("ann", "look")
     trial = send("ann", "try fetch 2; push shed")
     expect trial.contains("\nPacked 02Lt on truck 1, which still wants St Sr Mt.\n")
@@ -719,7 +640,7 @@ test "a fetch that's only tried, or is refused, changes nothing and isn't news" 
     expect send("ann", "couple 8 2; fetch 1; fetch 5")
       == "No: can't fetch 5, as main has room for 4 and the train has 5. Nothing moved."
     expect send("ann", "fetch 6") == "No: can't fetch 6, as bunch 1 is in the way. Nothing moved."
-    expect send("ann", "look") == before and listen("bo") == ""
+    expect send("ann", "look") == before and listen("bob") == ""
   })
 }
 
@@ -733,9 +654,8 @@ test "a fetch needs a haul" {
 }
 
 test "when two players fetch the same bunch at once, the crew pays once" {
-  with_server(() => {
-    for player in ["ann", "bo"] { join(player) }
-    replies = simulate(only: [], () => tasks.map(["ann", "bo"], player => send(player, "fetch 2")))
+  with_ann_and_bob(() => {
+    replies = simulate(only: [], () => tasks.map(["ann", "bob"], player => send(player, "fetch 2")))
     expect replies.count(reply => reply.starts_with("Hauled 02Lt from east to main.")) == 1
     expect replies.has("No: can't fetch 2, as it's already on main. Nothing moved.")
     expect send("ann", "look").contains("Hauls: 11 of 12.")
@@ -743,13 +663,6 @@ test "when two players fetch the same bunch at once, the crew pays once" {
 }
 
 const crew_moved = "No: the crew has moved since your last map. Nothing moved."
-
-fn with_ann_and_bob(scenario: fn()) {
-  with_server(() => {
-    for player in ["ann", "bob"] { join(player) }
-    scenario()
-  })
-}
 
 test "after a crewmate's move, a line that would pack gets the map, and is played if sent again" {
   with_ann_and_bob(() => {
@@ -770,9 +683,7 @@ table Seat | player: Str {
   third    | "ann"
 }
 
-fn take_seat(seat: Seat) {
-  expect send(seat.name, seat.player).contains("Welcome to the crew")
-}
+fn take_seat(seat: Seat) { join(seat.name, name: seat.player) }
 
 // What these do depends on the lines before them.
 table Plan  | text: Str {
@@ -873,7 +784,7 @@ test "a crewmate's free move counts, whatever their name, and with my news off" 
   name = each("bob", "ann")
   with_server(() => {
     join("ann")
-    _ = send("bob", name)
+    join("bob", name)
     for line in ["news off", "fetch 2"] { _ = send("ann", line) }
     _ = send("bob", "set shed")
     expect send("ann", "push") == "{crew_moved}\n{map_after(["fetch 2", "set shed"])}"
@@ -939,25 +850,21 @@ test "a line that the disk didn't take doesn't stop me from packing" {
 }
 
 test "a crewmate's move still counts after the disk has failed, and once it has left the news" {
-  scenarios.run(
-    main,
-    settings: ["--listen", "127.0.0.1:8090", "--hour", "1s", "--seed", "1"],
-    () => {
-      for player in ["ann", "bob"] {
-        join(player)
-        _ = send(player, "news off")
-      }
+  with_server(hour_length: 1s, () => {
+    for player in ["ann", "bob"] {
+      join(player)
+      _ = send(player, "news off")
+    }
 
-      _ = send("bob", "set b")
-      set_disk_fault(:error)
-      wait(2s)
-      set_disk_fault(:ok)
-      wait(210s)
-      line = "feed east; push shed"
-      expect becomes_true(100s, () => send("bob", "try {line}").contains("Packed"))
-      expect send("ann", line).starts_with(crew_moved)
-    },
-  )
+    _ = send("bob", "set b")
+    set_disk_fault(:error)
+    wait(2s)
+    set_disk_fault(:ok)
+    wait(210s)
+    line = "feed east; push shed"
+    expect becomes_true(100s, () => send("bob", "try {line}").contains("Packed"))
+    expect send("ann", line).starts_with(crew_moved)
+  })
 }
 
 test "a map counts for the lines that were sent along with the one that it answers" {
@@ -971,18 +878,6 @@ test "a map counts for the lines that were sent along with the one that it answe
 // Returns the latest hour that any map or news in this text shows.
 fn latest_hour(text: Str) -> Int? {
   text.split_text("Hour ").filter_map(rest => rest.cut('.').0.to_int()).max()
-}
-
-type Stop = crash | power_cut | shutdown
-
-fn stop_server(stop: Stop) {
-  match stop {
-    :crash => kill()
-    :power_cut => power_loss()
-    :shutdown => send_sigterm()
-  }
-
-  close("ann")
 }
 
 type Wait = an_hour | another_line
@@ -1013,18 +908,13 @@ test "once I've seen a later hour, an unsure line stays played or unplayed" (
     }
 
     set_disk_fault(:ok)
-    if early_stop is not none {
-      start([])
-      join("ann")
-    }
+    if early_stop is not none { start_and_rejoin("ann") }
 
     wait(hour)
     map = send("ann", "look")
     expect latest_hour(map) == 11
     for stop in later_stops {
-      stop_server(stop)
-      start([])
-      join("ann")
+      restart_and_rejoin(stop, "ann")
       expect send("ann", "look") == map
     }
   })
@@ -1076,23 +966,18 @@ test "wherever I've got to in my name or a line, the server says why before it h
       expect heard.body.ends_with(ending.last_words) and heard.is_closed()
     }
 
-    start([])
-    join("bob")
-    expect send("bob", "try push") == "No: can't push, as main is empty. Nothing moved."
+    start_and_rejoin("ann")
+    expect send("ann", "try push") == "No: can't push, as main is empty. Nothing moved."
   })
 }
 
 test "help warns that a shut gate can't save the streak from an order that can't be filled" {
-  scenarios.run(
-    main,
-    settings: ["--listen", "127.0.0.1:8090", "--hour", "1m", "--seed", "12517"],
-    () => {
-      join("ann")
-      expect send("ann", "gate shut").contains("h and wants St Sr Mt\n  Truck 2 ")
-      expect send("ann", "decline 1").starts_with("No: can't decline 1")
-      help = send("ann", "help").replace("\n", " ")
-      expect help.contains("Some orders can't be filled, and a docked truck can't be declined")
-      expect help.contains("a shut gate keeps the streak only if every docked truck gets filled")
-    },
-  )
+  with_server(seed: 12517, () => {
+    join("ann")
+    expect send("ann", "gate shut").contains("h and wants St Sr Mt\n  Truck 2 ")
+    expect send("ann", "decline 1").starts_with("No: can't decline 1")
+    help = send("ann", "help").replace("\n", " ")
+    expect help.contains("Some orders can't be filled, and a docked truck can't be declined")
+    expect help.contains("a shut gate keeps the streak only if every docked truck gets filled")
+  })
 }
