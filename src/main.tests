@@ -1,16 +1,16 @@
 // These tests run the real main on a simulated network, disk and clock.
 import tasks
 import server/scenarios {
-  becomes_true, checkpoint, close, kill, power_loss, send_sigterm, set_disk_fault, start, wait,
-  write_bytes, write_bytes_until,
+  becomes_true, checkpoint, close, kill, send_sigterm, set_disk_fault, start, wait, write_bytes,
+  write_bytes_until,
 }
 import ./game { Game }
 import ./sample_games { accepts, game_at }
-import ./scenes/harness {
-  expect_shows, flags, hour, join, listen, map_after, restart_and_rejoin, send, start_and_rejoin,
-  Stop, stop_server, wait_hours, with_ann_and_bob, with_server,
-}
 import ./view
+import ./scenes/harness {
+  crew_moved, expect_shows, flags, free_lines, hour, join, listen, map_after, restart_and_rejoin,
+  send, start_and_rejoin, Stop, stop_server, wait_hours, with_ann_and_bob, with_server,
+}
 
 with scenarios
 
@@ -25,40 +25,6 @@ test "the clock runs with nobody connected, and carries on after a power failure
     expect send("ann", "look") == before
     wait(hour)
     expect send("ann", "look").starts_with("Hour 14.")
-  })
-}
-
-test "a bad name closes the connection, but a later typo doesn't" {
-  with_server(() => {
-    reply = write_bytes("stranger", "EHLO example.com\nlook\n", 1s)
-    expect reply.bytes().ends_with("No: a name is 1 to 16 letters or digits.\n\n")
-    expect reply.is_closed()
-
-    join("ann")
-    expect send("ann", "lok").starts_with("No: that isn't a command.")
-    help = send("ann", "help")
-    expect help.contains("couple 7 9") and help.contains("fetch 7")
-    expect send("ann", "LOOK\r").starts_with("Hour ")
-    expect write_bytes("ann", "quit\n", 1s).is_closed()
-  })
-}
-
-test "a line that's too long closes the connection" {
-  with_server(() => {
-    join("ann")
-    reply = write_bytes("ann", "{"x".repeat(1_025)}\n", 1s)
-    expect reply.bytes() == "No: that line is too long.\n\n"
-    expect reply.is_closed()
-  })
-}
-
-test "a shutdown doesn't wait for an idle player" {
-  with_server(() => {
-    join("ann")
-    since = checkpoint()
-    send_sigterm()
-    expect since.exit_codes() == [0]
-    expect checkpoint().at - since.at < 1_000
   })
 }
 
@@ -166,18 +132,6 @@ test "players who move at once each hear of the other's move exactly once" {
     )
     expect (ann.count("* bob: "), ann.count("* ann: ")) == (1, 0)
     expect (bob.count("* ann: "), bob.count("* bob: ")) == (1, 0)
-  })
-}
-
-test "a flood of lines is slowed to ten a second, and every one is answered" {
-  with_server(() => {
-    join("ann")
-    since = checkpoint()
-    flood = "tally\n".repeat(100)
-    reply =
-      write_bytes_until("ann", flood, 20s, it => it.bytes().utf8_lossy().count("Bunches: ") == 100)
-    expect reply.bytes().utf8_lossy().count("Bunches: ") == 100
-    expect 4_500 <= checkpoint().at - since.at <= 5_500
   })
 }
 
@@ -322,98 +276,6 @@ test "a move whose sync fails isn't confirmed or called refused, and I'm told to
     join("ann")
     set_disk_fault(:error)
     expect send("ann", each("feed", "fetch 2; push shed")) == unsure
-  })
-}
-
-const too_slow = "No: that took too long. "
-  + "You have five minutes to give a name, and 30 seconds to finish a line.\n\n"
-
-test "a stranger has five minutes to give a name, and a player may stay silent for good" {
-  with_server(() => {
-    join("ann")
-    _ = send("ann", "news off")
-    expect listen("stranger").contains("What's your name?")
-    wait(290s)
-    expect not write_bytes("stranger", "", 1s).is_closed()
-    wait(15s)
-    reply = write_bytes("stranger", "", 1s)
-    expect reply.bytes() == too_slow and reply.is_closed()
-    expect send("ann", "look").starts_with("Hour 15.")
-    wait(10m)
-    expect send("ann", "look").starts_with("Hour 25.")
-  })
-}
-
-test "a line that takes over 30 seconds closes the connection, and isn't played" {
-  with_server(() => {
-    join("ann")
-    before = send("ann", "look")
-    _ = write_bytes("ann", each("feed east", "fetch 2; pu"), 1s)
-    wait(25s)
-    expect not write_bytes("ann", "", 1s).is_closed()
-    wait(5s)
-    reply = write_bytes("ann", "", 1s)
-    expect reply.bytes() == too_slow and reply.is_closed()
-
-    join("bob")
-    expect send("bob", "look") == before
-  })
-}
-
-test "a line that's cut off by a dropped connection isn't played" {
-  with_ann_and_bob(() => {
-    before = send("bob", "look")
-    _ = write_bytes("ann", "feed east;", 1s)
-    close("ann")
-    wait(1s)
-    expect send("bob", "look") == before
-  })
-}
-
-const goodbye = "The server is stopping. The game is saved.\n\n"
-
-test "a shutdown says goodbye to a player who is being slowed, and doesn't wait for their backlog" {
-  with_server(() => {
-    join("ann")
-    _ = write_bytes("ann", "set b\n".repeat(200), 1s)
-    since = checkpoint()
-    send_sigterm()
-    took = checkpoint().at - since.at
-
-    expect listen("ann").ends_with(goodbye)
-    expect since.exit_codes() == [0] and took < 1_000
-  })
-}
-
-// Lines that cost no hauls. Any 20 in a row leave 20 different maps, so a map tells how many of
-// them were played.
-fn free_lines(count: Size) -> List<Text> {
-  List.filled_by(count, at => {
-    "set {["b", "c", "shed", "a"][at % 4]}; couple 2 8; uncouple {[2, 3, 4, 5, 8][at % 5]}"
-  })
-}
-
-type Backlog = Int where 0 <= it <= 150
-type Milliseconds = Int where 0 <= it <= 3_000
-
-test "whenever a shutdown comes, a player hears of each line that was saved, and then goodbye" (
-  backlog: Backlog,
-  delay: Milliseconds,
-) {
-  lines = free_lines(backlog)
-  with_server(() => {
-    join("ann")
-    (heard, _) = tasks.all(
-      () => write_bytes_until("ann", lines.map(line => "{line}\n").join(""), 20s, _ => false),
-      () => {
-        wait(Duration.from_ms(delay + 100))
-        send_sigterm()
-      },
-    )
-    expect heard.body.ends_with(goodbye) and heard.is_closed()
-
-    start_and_rejoin("ann")
-    expect send("ann", "look") == map_after(lines[..heard.body.count("Hauls: ")])
   })
 }
 
@@ -568,14 +430,6 @@ test "the clock stops while the server is down, and a restart begins the saved h
   })
 }
 
-test "one connection's flood doesn't slow another" {
-  with_ann_and_bob(() => {
-    _ = write_bytes("ann", "tally\n".repeat(200), 1s)
-    reply = write_bytes_until("bob", "tally\n".repeat(40), 1s, _ => false)
-    expect reply.body.count("Bunches: ") == 40
-  })
-}
-
 test "a fetch is answered and heard like any haul, and sets the field switch" {
   with_ann_and_bob(() => {
     reply = send("ann", "fetch 1")
@@ -661,8 +515,6 @@ test "when two players fetch the same bunch at once, the crew pays once" {
     expect send("ann", "look").contains("Hauls: 11 of 12.")
   })
 }
-
-const crew_moved = "No: the crew has moved since your last map. Nothing moved."
 
 test "after a crewmate's move, a line that would pack gets the map, and is played if sent again" {
   with_ann_and_bob(() => {
@@ -933,41 +785,6 @@ test "an hour that was saved just before my unsure line isn't told after it, as 
       expect latest_hour(after) is none
       expect latest_hour(send("ann", "look")) == (latest_hour(before) else 10)
     }
-  })
-}
-
-type Typing = Int where 0 <= it <= 1_024
-type Seconds = Int where 0 <= it < 60
-
-// What ends a connection that's partway through a line, and the last thing that it's sent.
-table Ending | last_words: Str {
-  silence    | too_slow
-  overflow   | "No: that line is too long.\n\n"
-  shutdown   | goodbye
-}
-
-test "wherever I've got to in my name or a line, the server says why before it hangs up" (
-  has_name: Bool,
-  delay: Seconds,  // The hour's news may come before the typing, or in the middle of it.
-  typed: Typing,
-) {
-  ending = each(Ending.all)
-  with_server(() => {
-    if has_name { join("ann") }
-    wait(1s * delay)
-    _ = write_bytes("ann", "fetch 2;".pad_end(1_024)[..typed], 1s)
-    if ending is :shutdown { send_sigterm() }
-    more = if ending is :overflow { "x".repeat(1_030) } else { "" }
-    heard = write_bytes_until("ann", more, 301s, _ => false)
-
-    if has_name and typed == 0 and ending is :silence {
-      expect not heard.is_closed() and not heard.body.contains("No:")
-    } else {
-      expect heard.body.ends_with(ending.last_words) and heard.is_closed()
-    }
-
-    start_and_rejoin("ann")
-    expect send("ann", "try push") == "No: can't push, as main is empty. Nothing moved."
   })
 }
 
