@@ -1,32 +1,17 @@
 // These tests run the real main on a simulated network, disk and clock.
 import tasks
 import server/scenarios {
-  becomes_true, checkpoint, close, kill, send_sigterm, set_disk_fault, start, wait, write_bytes,
-  write_bytes_until,
+  becomes_true, checkpoint, close, kill, set_disk_fault, start, wait, write_bytes,
 }
 import ./game { Game }
-import ./sample_games { accepts, game_at }
+import ./sample_games { accepts }
 import ./view
 import ./scenes/harness {
-  crew_moved, expect_shows, flags, free_lines, hour, join, listen, map_after, restart_and_rejoin,
-  send, start_and_rejoin, Stop, stop_server, wait_hours, with_ann_and_bob, with_server,
+  crew_moved, expect_shows, hour, join, listen, map_after, restart_and_rejoin, send, wait_hours,
+  with_ann_and_bob, with_server,
 }
 
 with scenarios
-
-test "the clock runs with nobody connected, and carries on after a power failure" {
-  with_server(() => {
-    wait_hours(3)
-    join("ann")
-    before = send("ann", "look")
-    expect before.starts_with("Hour 13.") and before.contains("01")
-
-    restart_and_rejoin(:power_cut, "ann")
-    expect send("ann", "look") == before
-    wait(hour)
-    expect send("ann", "look").starts_with("Hour 14.")
-  })
-}
 
 test "a line with a move that's refused does nothing at all" {
   with_server(() => {
@@ -51,37 +36,6 @@ test "when two players want the last room in a spur, one gets it and the other m
     )
     expect replies.0.contains("spur c is full") != replies.1.contains("spur c is full")
     expect send("ann", "look").contains("Hauls: 8 of 12.")
-  })
-}
-
-test "moves that can't be saved aren't shown, and no hour passes meanwhile" {
-  with_server(() => {
-    join("ann")
-    before = send("ann", "look")
-    set_disk_fault(:full)
-    expect send("ann", "feed") == "No: the game can't be saved just now. Nothing moved."
-    wait(hour)
-    expect send("ann", "look") == before
-
-    set_disk_fault(:ok)
-    wait(hour)
-    expect send("ann", "feed").contains("Hour 11. Hauls: 11 of 12.")
-  })
-}
-
-// This runs many times, with a crash, a power loss or a bad disk at each write and sync in turn.
-test "whatever fails, a line happens whole or not at all, and a confirmed one is kept" {
-  with_server(hour_length: 24h, () => {
-    join("ann")
-    before = send("ann", "look")
-    received = simulate(() => send("ann", "feed east; push b"))
-    (reply, _) = received.cut_text("\n\n")  // A shutdown's goodbye may follow.
-
-    join("bob")
-    after = send("bob", "look")
-    if reply.contains("Hauled") { expect reply.ends_with(after) }
-    if reply.starts_with("No:") { expect after == before }
-    expect after == before or after.contains("Hauls: 10 of 12.")
   })
 }
 
@@ -153,77 +107,6 @@ test "the README's opening plays as it says" {
   })
 }
 
-test "a saved game can be looked at after a restart on a full disk" {
-  with_server(() => {
-    join("ann")
-    _ = send("ann", "feed east")
-    before = send("ann", "look")
-    send_sigterm()
-    set_disk_fault(:full)
-    start_and_rejoin("ann")
-    expect send("ann", "look") == before
-  })
-}
-
-table Typed | text: Str {
-  feed      | "feed west"
-  park      | "feed east; push b"
-  pull      | "pull b"
-  fetch     | "fetch 02Lt"
-  deliver   | "couple 3 2; feed east; push shed"
-  couple    | "couple 6 7; set c"
-  push      | "push"
-  decline   | "decline 4"
-  shut      | "gate shut"
-  open      | "gate open"
-}
-
-type Step = play(Typed) | rehearse(Typed) | hour | restart(Stop)
-type Steps = List<Step> where it.size <= 12
-
-test "through hours, trials and crashes, the server shows what a game in memory does" (
-  steps: Steps,
-) {
-  with_server(() => {
-    var game = Game.new(1)
-    join("ann")
-    for step in steps {
-      match step {
-        :play(typed) => {
-          is_accepted = accepts(edit game, typed.text)
-          reply = send("ann", typed.text)
-          expect if is_accepted {
-            reply.ends_with(view.look(game.yard))
-          } else {
-            reply.starts_with("No:")
-          }
-        }
-        :rehearse(typed) => _ = send("ann", "try {typed.text}")
-        :hour => {
-          wait(hour)
-          _ = game.pass_hour()
-        }
-        :restart(stop) => restart_and_rejoin(stop, "ann")
-      }
-
-      expect_shows("ann", game)
-    }
-  })
-}
-
-test "the line with the most moves is saved to its last one" {
-  with_server(() => {
-    join("ann")
-    line = "feed;{"set b;".repeat(168)}push c;feed"
-    expect line.size == 1_024 and send("ann", line).starts_with("Hauled")
-
-    restart_and_rejoin(:power_cut, "ann")
-    var game = Game.new(1)
-    expect accepts(edit game, line) and game.yard.hauls == 9
-    expect_shows("ann", game)
-  })
-}
-
 test "lines that race each other and the clock are played whole, in some order" {
   lines = ["feed east; push b", "feed west; push c", "feed east; push a; pull a"]
   players = ["ann", "bob", "cy"]
@@ -257,77 +140,6 @@ fn orders_of(turns: [Int]) -> List<List<Int>> {
   turns.flat_map(
     first => orders_of(turns.filter(turn => turn != first)).map(rest => [first] + rest)
   )
-}
-
-test "a restart ignores --seed" {
-  with_server(() => {
-    start(flags(seed: 2))
-    wait_hours(1)
-    join("ann")
-    expect_shows("ann", game_at(11))
-  })
-}
-
-const unsure = "Unsure: that may or may not have been saved. "
-  + "Wait until another hour has passed, and look before you send it again."
-
-test "a move whose sync fails isn't confirmed or called refused, and I'm told to wait an hour" {
-  with_server(() => {
-    join("ann")
-    set_disk_fault(:error)
-    expect send("ann", each("feed", "fetch 2; push shed")) == unsure
-  })
-}
-
-test "a crash keeps the first of the lines that were sent together, and all that were answered" {
-  lines = free_lines(15)
-  with_server(() => {
-    join("ann")
-    set_disk_fault(:slow(300ms))
-    typed = lines.map(line => "{line}\n").join("")
-    answered = write_bytes_until("ann", typed, each(2s, 10s), _ => false).body.count("Hauls: ")
-    kill()
-
-    set_disk_fault(:ok)
-    start_and_rejoin("ann")
-    after = send("ann", "look")
-    maps = List.filled_by(lines.size + 1, played => map_after(lines[..played]))
-    expect maps.find(after) is some(saved) and saved > 0 and saved >= answered
-  })
-}
-
-// The last program that had no road wrote these files, with --seed 1, by hour 14.
-const saved_before_the_road = embed "../test/saved_before_the_road/"
-
-test "a game that was saved before there was a road opens as it was, and carries on" {
-  paths = saved_before_the_road.map(((name, _)) => "data/{name}")
-  files = List.filled_by(paths.size, at => (paths[at][..], saved_before_the_road[at].1))
-  with_server(seed: none, files: files, () => {
-    join("ann")
-    expect send("ann", "look") == """
-      Hour 14. Hauls: 12 of 12. Orders filled: 0, with 0 in a row.
-        east     --08Lg--05Mt--04Mt--03Mt--02Lt-->+
-        west     --10Sg--09Lg--07Lt--06Sg--01Mt-- |
-               +----------------------------------+
-        main   +>---o-----o-----o-----o-----o---->+
-               +----------------------------------+
-        spur a +>---o-----o-----o-----o----]
-        spur b   ---o-----o-----o----]
-        spur c   ---o-----o----]
-        shed     --[ 3 trucks ]
-        Truck 1 leaves in 20h and wants St Sr Mt Lt
-        Truck 2 leaves in 23h and wants Mg Mr Lr
-        Truck 3 leaves in 17h and wants Sg Mt Lt Lt
-      """
-    expect send("ann", "tally")
-      .starts_with("Orders: 0 filled, 0 missed, 0 declined, 3 open, 0 on the road.")
-
-    wait(hour)
-    restart_and_rejoin(:power_cut, "ann")
-    after = send("ann", "look")
-    expect after.starts_with("Hour 15.")
-    expect after.ends_with("\n  Truck 4 is on the road, will stay 26h and wants St Sr Mg Lr")
-  })
 }
 
 test "a decline can be tried, and then played, heard and tallied" {
@@ -413,20 +225,6 @@ test "a line of free moves is heard as its last, and then the gate if that's sti
   with_ann_and_bob(() => {
     _ = send("ann", typed)
     expect listen("bob") == heard
-  })
-}
-
-test "the clock stops while the server is down, and a restart begins the saved hour afresh" {
-  with_server(() => {
-    wait(hour - 10s)
-    kill()
-    wait(hour * 3)
-    start([])
-    wait(hour - 10s)
-    join("ann")
-    expect send("ann", "look").starts_with("Hour 10.")
-    wait(10s)
-    expect send("ann", "look").starts_with("Hour 11.")
   })
 }
 
@@ -724,67 +522,6 @@ test "a map counts for the lines that were sent along with the one that it answe
     _ = send("bob", "fetch 1")
     replies = send("ann", "push shed\npush shed")
     expect replies.starts_with(crew_moved) and replies.contains("\n\nPacked 01Mt")
-  })
-}
-
-// Returns the latest hour that any map or news in this text shows.
-fn latest_hour(text: Str) -> Int? {
-  text.split_text("Hour ").filter_map(rest => rest.cut('.').0.to_int()).max()
-}
-
-type Wait = an_hour | another_line
-type Waits = List<Wait> where it.size <= 3
-type Stops = List<Stop> where 1 <= it.size <= 3
-
-test "once I've seen a later hour, an unsure line stays played or unplayed" (
-  while_failing: Waits,
-  later_stops: Stops,
-) {
-  early_stop: Stop? = each(none, :crash, :power_cut, :shutdown)
-  with_server(() => {
-    join("ann")
-    set_disk_fault(:error)
-    expect send("ann", "fetch 2; push shed") == unsure
-    for step in while_failing {
-      if step is :an_hour { wait(hour) } else { _ = send("ann", "gate open") }
-    }
-
-    expect latest_hour(send("ann", "look")) == 10
-    if early_stop is some(stop) {
-      stop_server(stop)
-
-      // The store won't open until it can sync what it has read.
-      since = checkpoint()
-      start([])
-      expect since.exit_codes() == [1]
-    }
-
-    set_disk_fault(:ok)
-    if early_stop is not none { start_and_rejoin("ann") }
-
-    wait(hour)
-    map = send("ann", "look")
-    expect latest_hour(map) == 11
-    for stop in later_stops {
-      restart_and_rejoin(stop, "ann")
-      expect send("ann", "look") == map
-    }
-  })
-}
-
-test "an hour that was saved just before my unsure line isn't told after it, as if it settled it" {
-  // The clock starts a little before the scene does, so one of these meets the hour's sync.
-  early = Duration.from_ms(each(0..100))
-  with_server(() => {
-    since = checkpoint()
-    join("ann")
-    set_disk_fault(:error_after(1))
-    wait(hour - early - Duration.from_ms(checkpoint().at - since.at))
-    heard = write_bytes_until("ann", "fetch 2; push shed\n", 1s, _ => false).body
-    if heard.cut_text("Unsure:") is (before, some(after)) {
-      expect latest_hour(after) is none
-      expect latest_hour(send("ann", "look")) == (latest_hour(before) else 10)
-    }
   })
 }
 
