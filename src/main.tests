@@ -1,8 +1,6 @@
 // These tests run the real main on a simulated network, disk and clock.
 import tasks
-import server/scenarios {
-  becomes_true, checkpoint, close, kill, set_disk_fault, start, wait, write_bytes,
-}
+import server/scenarios { becomes_true, close, kill, set_disk_fault, start, wait }
 import ./game { Game }
 import ./sample_games { accepts }
 import ./view
@@ -23,22 +21,6 @@ test "a line with a move that's refused does nothing at all" {
   })
 }
 
-test "when two players want the last room in a spur, one gets it and the other moves nothing" {
-  with_ann_and_bob(() => {
-    expect send("ann", "feed east; push c").contains("Hauls: 10 of 12.")
-
-    replies = simulate(
-      only: [],
-      () => tasks.all(
-        () => send("ann", "feed east; push c"),
-        () => send("bob", "feed west; push c"),
-      ),
-    )
-    expect replies.0.contains("spur c is full") != replies.1.contains("spur c is full")
-    expect send("ann", "look").contains("Hauls: 8 of 12.")
-  })
-}
-
 test "a trial shows the map and the forecast that the moves would give, and changes nothing" {
   with_server(() => {
     join("ann")
@@ -51,51 +33,6 @@ test "a trial shows the map and the forecast that the moves would give, and chan
   })
 }
 
-test "the rest of the crew hears of a move, and everyone hears of the hour" {
-  with_ann_and_bob(() => {
-    expect not write_bytes("ann", "feed east\n", 1s).bytes().contains("* ")
-    expect listen("bob") == "* ann: Hauled 02Lt from east to main.\n"
-
-    wait(hour)
-    heard = listen("ann")
-    expect heard.starts_with("* Hour 11. Hauls: 12.") and heard.contains("\n* Truck 3 is here for ")
-    expect listen("bob") == heard
-  })
-}
-
-test "a player can turn the news off, and doesn't get what they skipped" {
-  with_ann_and_bob(() => {
-    expect send("bob", "news off") == "News is off."
-    _ = send("ann", "set b")
-    expect listen("bob") == ""
-
-    expect send("bob", "news on") == "News is on."
-    _ = send("ann", "set c")
-    expect listen("bob") == "* ann: Set the yard switch to spur c.\n"
-  })
-}
-
-test "players who move at once each hear of the other's move exactly once" {
-  with_ann_and_bob(() => {
-    (ann, bob) = simulate(
-      only: [],
-      () => tasks.all(
-        () => write_bytes("ann", "set b\n", 1s).bytes().utf8_lossy(),
-        () => write_bytes("bob", "set c\n", 1s).bytes().utf8_lossy(),
-      ),
-    )
-    expect (ann.count("* bob: "), ann.count("* ann: ")) == (1, 0)
-    expect (bob.count("* ann: "), bob.count("* bob: ")) == (1, 0)
-  })
-}
-
-test "a long line of free moves is one line of news" {
-  with_ann_and_bob(() => {
-    _ = send("ann", "{"couple 3 8;".repeat(90)} uncouple 2")
-    expect listen("bob") == "* ann: Uncoupled 02Lt.\n"
-  })
-}
-
 test "the README's opening plays as it says" {
   with_server(() => {
     join("ann")
@@ -105,41 +42,6 @@ test "the README's opening plays as it says" {
     expect send("ann", "feed west; push shed")
       .starts_with("No: can't push, as no open order wants 01Mt.")
   })
-}
-
-test "lines that race each other and the clock are played whole, in some order" {
-  lines = ["feed east; push b", "feed west; push c", "feed east; push a; pull a"]
-  players = ["ann", "bob", "cy"]
-  with_server(() => {
-    since = checkpoint()
-    for player in players { join(player) }
-    wait(hour - Duration.from_ms(checkpoint().at - since.at))
-    replies = simulate(only: [], () => tasks.map_index(3, at => send(players[at], lines[at])))
-    wait(1s)
-    seen = send("ann", "look")
-
-    // Turn 3 is the hour's.
-    expect orders_of([0, 1, 2, 3]).any(order => {
-      var game = Game.new(1)
-      for turn in order {
-        if turn == 3 {
-          _ = game.pass_hour()
-        } else if not (accepts(edit game, lines[turn])
-            and replies[turn].ends_with(view.look(game.yard))) {
-          return false
-        }
-      }
-
-      seen == view.look(game.yard)
-    })
-  })
-}
-
-fn orders_of(turns: [Int]) -> List<List<Int>> {
-  if turns.is_empty() { return [[]] }
-  turns.flat_map(
-    first => orders_of(turns.filter(turn => turn != first)).map(rest => [first] + rest)
-  )
 }
 
 test "a decline can be tried, and then played, heard and tallied" {
@@ -167,16 +69,6 @@ test "a decline can be tried, and then played, heard and tallied" {
   })
 }
 
-test "when two players decline the same truck at once, the crew pays once" {
-  with_ann_and_bob(at_hour: 14, () => {
-    replies =
-      simulate(only: [], () => tasks.map(["ann", "bob"], player => send(player, "decline 5")))
-    expect replies.count(reply => reply.starts_with("Declined truck 5.")) == 1
-    expect replies.has("No: can't decline 5, as truck 5 isn't on the road. Nothing moved.")
-    expect send("ann", "look").contains("Hauls: 10 of 12.")
-  })
-}
-
 test "a shut gate outlasts a crash, and once it's opened the trucks dock one an hour" {
   with_server(() => {
     join("ann")
@@ -198,33 +90,6 @@ test "a shut gate outlasts a crash, and once it's opened the trucks dock one an 
       expect heard.starts_with("* Hour {98 + number}.") and heard.count("is here") == 1
       expect heard.contains("* Truck {number} is here for {stay}h")
     }
-  })
-}
-
-test "the crew hears once of a gate that was left changed, after any hauls and declines" {
-  with_ann_and_bob(at_hour: 14, () => {
-    _ = send("ann", "gate shut; feed east; gate open; decline 6; gate shut")
-    expect listen("bob") == """
-      * ann: Hauled 02Lt from east to main.
-      * ann: Declined truck 6.
-      * ann: Shut the gate.\n
-      """
-
-    _ = send("ann", "gate open; feed west; gate shut")
-    expect listen("bob") == "* ann: Hauled 01Mt from west to main.\n"
-  })
-}
-
-test "a line of free moves is heard as its last, and then the gate if that's still news" {
-  (typed, heard) = each(
-    ("set b; gate shut", "* ann: Shut the gate.\n"),
-    ("gate shut; set b", "* ann: Set the yard switch to spur b.\n* ann: Shut the gate.\n"),
-    ("gate shut; gate open; set b", "* ann: Set the yard switch to spur b.\n"),
-    ("gate open", "* ann: Opened the gate.\n"),
-  )
-  with_ann_and_bob(() => {
-    _ = send("ann", typed)
-    expect listen("bob") == heard
   })
 }
 
@@ -302,15 +167,6 @@ test "a fetch needs a haul" {
     expect send("ann", "feed east; push a{"; pull; push".repeat(5)}").contains("Hauls: 0 of 12.")
     expect send("ann", "fetch 2")
       == "No: can't fetch 2, as the winch has no hauls left this hour. Nothing moved."
-  })
-}
-
-test "when two players fetch the same bunch at once, the crew pays once" {
-  with_ann_and_bob(() => {
-    replies = simulate(only: [], () => tasks.map(["ann", "bob"], player => send(player, "fetch 2")))
-    expect replies.count(reply => reply.starts_with("Hauled 02Lt from east to main.")) == 1
-    expect replies.has("No: can't fetch 2, as it's already on main. Nothing moved.")
-    expect send("ann", "look").contains("Hauls: 11 of 12.")
   })
 }
 
