@@ -1,10 +1,23 @@
-// These tests run the real main on a simulated network, disk and clock.
+// What each command does, from the line that's typed to its reply.
 import server/scenarios { kill, start, wait }
-import ./scenes/harness {
+import ./harness {
   hour, join, listen, restart_and_rejoin, send, wait_hours, with_ann_and_bob, with_server,
 }
 
 with scenarios
+
+// ## Lines and trials
+
+test "the README's opening plays as it says" {
+  with_server(() => {
+    join("ann")
+    expect send("ann", "couple 3 2; feed east; push shed")
+      .contains("truck 1, which still wants St Sr.")
+    expect send("ann", "couple 5 4; feed; push a").contains("05Mt==04Mt--]")
+    expect send("ann", "feed west; push shed")
+      .starts_with("No: can't push, as no open order wants 01Mt.")
+  })
+}
 
 test "a line with a move that's refused does nothing at all" {
   with_server(() => {
@@ -28,65 +41,7 @@ test "a trial shows the map and the forecast that the moves would give, and chan
   })
 }
 
-test "the README's opening plays as it says" {
-  with_server(() => {
-    join("ann")
-    expect send("ann", "couple 3 2; feed east; push shed")
-      .contains("truck 1, which still wants St Sr.")
-    expect send("ann", "couple 5 4; feed; push a").contains("05Mt==04Mt--]")
-    expect send("ann", "feed west; push shed")
-      .starts_with("No: can't push, as no open order wants 01Mt.")
-  })
-}
-
-test "a decline can be tried, and then played, heard and tallied" {
-  with_ann_and_bob(at_hour: 14, () => {
-    before = send("ann", "look")
-    trial = send("ann", "try decline 5")
-    expect trial.contains("Hauls: 10 of 12.") and not trial.contains("Truck 5")
-    expect trial.ends_with("  truck 6      {".".repeat(20)}{"#".repeat(20)}> Sg Lg Lg")
-    expect send("ann", "look") == before
-
-    reply = send("ann", "decline 5")
-    expect reply.starts_with("Declined truck 5.\nHour 14. Hauls: 10 of 12.")
-    expect reply.ends_with("""
-        Truck 3 leaves in 17h and wants Sg Mt Lt Lt
-        Truck 4 is on the road, will stay 28h and wants Mg Lg Lr Lr
-        Truck 6 is on the road, will stay 23h and wants Sg Lg Lg
-      """)
-    expect listen("bob") == "* ann: Declined truck 5.\n"
-    expect send("ann", "tally")
-      .starts_with("Orders: 0 filled, 0 missed, 1 declined, 3 open, 2 on the road.\n")
-
-    wait(hour)
-    expect listen("bob")
-      .ends_with("* Truck 7 is on the road, will stay 26h and wants St Sr Mg Lr.\n")
-  })
-}
-
-test "a shut gate outlasts a crash, and once it's opened the trucks dock one an hour" {
-  with_server(() => {
-    join("ann")
-    expect send("ann", "gate shut").starts_with("Shut the gate.\nHour 10. Hauls: 12 of 12.")
-    kill()
-    start([])
-    wait_hours(90)
-
-    join("bob")
-    tally = send("bob", "tally")
-    expect tally.starts_with("Orders: 0 filled, 2 missed, 0 declined, 0 open, 3 on the road.\n")
-    expect tally.contains("Bunches: 42 picked")
-
-    reply = send("bob", "gate open")
-    expect reply.starts_with("Opened the gate.\nHour 100.") and reply.contains("--[ 0 trucks ]\n")
-    for (number, stay) in [(3, 20), (4, 28), (5, 25)] {
-      wait(hour)
-      heard = listen("bob")
-      expect heard.starts_with("* Hour {98 + number}.") and heard.count("is here") == 1
-      expect heard.contains("* Truck {number} is here for {stay}h")
-    }
-  })
-}
+// ## Fetching
 
 test "a fetch is answered and heard like any haul, and sets the field switch" {
   with_ann_and_bob(() => {
@@ -162,6 +117,57 @@ test "a fetch needs a haul" {
     expect send("ann", "feed east; push a{"; pull; push".repeat(5)}").contains("Hauls: 0 of 12.")
     expect send("ann", "fetch 2")
       == "No: can't fetch 2, as the winch has no hauls left this hour. Nothing moved."
+  })
+}
+
+// ## The road and the gate
+
+test "a decline can be tried, and then played, heard and tallied" {
+  with_ann_and_bob(at_hour: 14, () => {
+    before = send("ann", "look")
+    trial = send("ann", "try decline 5")
+    expect trial.contains("Hauls: 10 of 12.") and not trial.contains("Truck 5")
+    expect trial.ends_with("  truck 6      {".".repeat(20)}{"#".repeat(20)}> Sg Lg Lg")
+    expect send("ann", "look") == before
+
+    reply = send("ann", "decline 5")
+    expect reply.starts_with("Declined truck 5.\nHour 14. Hauls: 10 of 12.")
+    expect reply.ends_with("""
+        Truck 3 leaves in 17h and wants Sg Mt Lt Lt
+        Truck 4 is on the road, will stay 28h and wants Mg Lg Lr Lr
+        Truck 6 is on the road, will stay 23h and wants Sg Lg Lg
+      """)
+    expect listen("bob") == "* ann: Declined truck 5.\n"
+    expect send("ann", "tally")
+      .starts_with("Orders: 0 filled, 0 missed, 1 declined, 3 open, 2 on the road.\n")
+
+    wait(hour)
+    expect listen("bob")
+      .ends_with("* Truck 7 is on the road, will stay 26h and wants St Sr Mg Lr.\n")
+  })
+}
+
+test "a shut gate outlasts a crash, and once it's opened the trucks dock one an hour" {
+  with_server(() => {
+    join("ann")
+    expect send("ann", "gate shut").starts_with("Shut the gate.\nHour 10. Hauls: 12 of 12.")
+    kill()
+    start([])
+    wait_hours(90)
+
+    join("bob")
+    tally = send("bob", "tally")
+    expect tally.starts_with("Orders: 0 filled, 2 missed, 0 declined, 0 open, 3 on the road.\n")
+    expect tally.contains("Bunches: 42 picked")
+
+    reply = send("bob", "gate open")
+    expect reply.starts_with("Opened the gate.\nHour 100.") and reply.contains("--[ 0 trucks ]\n")
+    for (number, stay) in [(3, 20), (4, 28), (5, 25)] {
+      wait(hour)
+      heard = listen("bob")
+      expect heard.starts_with("* Hour {98 + number}.") and heard.count("is here") == 1
+      expect heard.contains("* Truck {number} is here for {stay}h")
+    }
   })
 }
 
