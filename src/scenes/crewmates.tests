@@ -5,10 +5,12 @@ import ../game { Game }
 import ../sample_games { accepts }
 import ../view
 import ./harness {
-  crew_moved, expect_shows, hour, join, listen, map_after, send, with_ann_and_bob, with_server,
+  expect_shows, hour, join, listen, map_after, send, with_ann_and_bob, with_server,
 }
 
 with scenarios
+
+const crew_moved = "No: the crew has moved since your last map. Nothing moved."
 
 // ## The refusal
 

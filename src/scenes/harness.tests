@@ -81,6 +81,14 @@ pub fn send(player: Str, line: Str) -> Text {
 
 pub fn listen(player: Str) -> Text { write_bytes(player, "", 1s).bytes().utf8_lossy() }
 
+// Lines that cost no hauls. Any 20 in a row leave 20 different maps, so a map tells how many of
+// them were played.
+pub fn free_lines(count: Size) -> List<Text> {
+  List.filled_by(count, at => {
+    "set {["b", "c", "shed", "a"][at % 4]}; couple 2 8; uncouple {[2, 3, 4, 5, 8][at % 5]}"
+  })
+}
+
 // ## What players should see
 
 // The map of a new game, once these lines have been played.
@@ -100,13 +108,3 @@ pub fn expect_shows(player: Str, game: Game) {
 }
 
 pub const goodbye = "The server is stopping. The game is saved.\n\n"
-
-pub const crew_moved = "No: the crew has moved since your last map. Nothing moved."
-
-// Lines that cost no hauls. Any 20 in a row leave 20 different maps, so a map tells how many of
-// them were played.
-pub fn free_lines(count: Size) -> List<Text> {
-  List.filled_by(count, at => {
-    "set {["b", "c", "shed", "a"][at % 4]}; couple 2 8; uncouple {[2, 3, 4, 5, 8][at % 5]}"
-  })
-}
