@@ -19,6 +19,14 @@ test "the README's opening plays as it says" {
   })
 }
 
+test "l, f and ? get just the replies that look, forecast and help do" {
+  (short, long) = each(("l", "look"), ("f", "forecast"), ("?", "help"))
+  with_ann_and_bob(() => {
+    reply = send("ann", short)
+    expect reply == send("ann", long) and reply.lines().size > 1
+  })
+}
+
 test "a line with a move that's refused does nothing at all" {
   with_server(() => {
     join("ann")
@@ -144,6 +152,15 @@ test "a decline can be tried, and then played, heard and tallied" {
     wait(hour)
     expect listen("bob")
       .ends_with("* Truck 7 is on the road, will stay 26h and wants St Sr Mg Lr.\n")
+  })
+}
+
+test "a truck's number can be as large as 2^56, and no larger" {
+  with_ann_and_bob(() => {
+    number = "72057594037927936"
+    expect send("ann", "decline {number}")
+      == "No: can't decline {number}, as truck {number} isn't on the road. Nothing moved."
+    expect send("ann", "decline 72057594037927937") == "No: that isn't a command. Try help."
   })
 }
 

@@ -1,10 +1,23 @@
 // The limits on a connection, and what a player is told when one ends it.
 import server/scenarios { checkpoint, close, send_sigterm, wait, write_bytes, write_bytes_until }
-import ./harness { goodbye, join, listen, send, start_and_rejoin, with_ann_and_bob, with_server }
+import ./harness {
+  goodbye, join, listen, map_after, send, start_and_rejoin, with_ann_and_bob, with_server,
+}
 
 with scenarios
 
-// ## Names
+// ## Joining and quitting
+
+test "a newcomer with the longest name is welcomed with the map, and is heard by that name" {
+  name = "Abcdefghijklmn16"
+  with_ann_and_bob(() => {
+    expect listen("newcomer") == "THE BANANA CABLEWAY\nWhat's your name?\n\n"
+    expect send("newcomer", name)
+      == "Welcome to the crew, {name}. Type help for the rules.\n{map_after([])}"
+    _ = send("newcomer", "set b")
+    expect listen("bob") == "* {name}: Set the yard switch to spur b.\n"
+  })
+}
 
 test "a bad name closes the connection, but a later typo doesn't" {
   with_server(() => {
@@ -37,6 +50,14 @@ test "a stranger has five minutes to give a name, and a player may stay silent f
     expect send("ann", "look").starts_with("Hour 15.")
     wait(10m)
     expect send("ann", "look").starts_with("Hour 25.")
+  })
+}
+
+test "a line that's sent along with quit, and after it, isn't played" {
+  with_ann_and_bob(() => {
+    reply = write_bytes("ann", "quit\nfetch 2\n", 1s)
+    expect reply.bytes() == "Goodbye.\n\n" and reply.is_closed()
+    expect listen("bob") == "" and send("bob", "look").contains("Hauls: 12 of 12.")
   })
 }
 

@@ -26,6 +26,23 @@ test "after a crewmate's move, a line that would pack gets the map, and is playe
   })
 }
 
+test "the refusal undoes the line's gate move and decline too, and isn't news" {
+  line = "gate shut; decline 5; fetch 2; push shed"
+  with_ann_and_bob(at_hour: 14, () => {
+    _ = send("bob", "set b")
+    refusal = send("ann", line)
+    expect refusal.starts_with("{crew_moved}\nHour 14. Hauls: 12 of 12.")
+    expect not refusal.contains("gate shut") and refusal.contains("Truck 5 is on the road")
+    expect send("ann", "tally").contains(" 0 declined") and listen("bob") == ""
+
+    reply = send("ann", line)
+    expect reply.contains(
+      "Packed 02Lt on truck 3, which still wants Sg Mt Lt.\nHour 14. Hauls: 8 of 12."
+    )
+    expect reply.contains("] gate shut\n") and not reply.contains("Truck 5")
+  })
+}
+
 test "the game's own refusal comes before the one for a crewmate's move" {
   with_ann_and_bob(() => {
     _ = send("bob", "fetch 1; fetch 6; push a")
@@ -43,6 +60,17 @@ test "a crewmate's free move counts, whatever their name, and with my news off" 
     for line in ["news off", "fetch 2"] { _ = send("ann", line) }
     _ = send("bob", "set shed")
     expect send("ann", "push") == "{crew_moved}\n{map_after(["fetch 2", "set shed"])}"
+  })
+}
+
+test "a crewmate's move still counts after they've quit" {
+  with_ann_and_bob(() => {
+    for line in ["fetch 1", "quit"] { _ = send("bob", line) }
+    refusal = send("ann", "push shed")
+    expect refusal == "{crew_moved}\n{map_after(["fetch 1"])}"
+    expect refusal.contains("Hauls: 11 of 12.")
+    expect send("ann", "push shed")
+      .starts_with("Packed 01Mt on truck 1, which still wants St Sr Lt.\nHour 10. Hauls: 10 of 12.")
   })
 }
 

@@ -47,6 +47,18 @@ test "players who move at once each hear of the other's move exactly once" {
 
 // ## What they hear of a line
 
+test "a delivery is heard bunch by bunch, and the coupling and the switch before it aren't" {
+  with_ann_and_bob(() => {
+    _ = send("ann", "couple 2 4; feed; push shed")
+    expect listen("bob") == """
+      * ann: Hauled 04Mt 03Mt 02Lt from east to main.
+      * ann: Packed 02Lt on truck 1, which still wants St Sr Mt.
+      * ann: Packed 03Mt on truck 1, which still wants St Sr.
+      * ann: No order wants 04Mt, so it stays on main.\n
+      """
+  })
+}
+
 test "a long line of free moves is one line of news" {
   with_ann_and_bob(() => {
     _ = send("ann", "{"couple 3 8;".repeat(90)} uncouple 2")
