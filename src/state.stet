@@ -4,6 +4,7 @@ import server/saved_state
 import server/store
 import ./arrivals
 import ./game { Game }
+import ./line_count { LineCount }
 import ./moves { Event, Move }
 import ./news { News }
 import ./rulebook
@@ -13,9 +14,7 @@ import ./yard { Yard }
 pub type State {
   saved_game: Game? = none,  // There's none only until the first start has saved one.
   pub readonly news: News = News.new(),
-
-  // Its only row is at 0. No connection outlasts the server, so it needn't be saved.
-  line_count: store.Table<Int, Int, store.Unsaved> = store.Table(),
+  lines_played: LineCount = LineCount.new(),
 }
 
 pub State is store.Tables
@@ -44,7 +43,7 @@ spec fn counts_moves(before: State, after: State) -> Bool {
     and after.saved_game is some(later)
     and later.yard.hour == earlier.yard.hour
     and not identical(later.yard, earlier.yard)
-  added = (after.line_count.row(0) else 0) - (before.line_count.row(0) else 0)
+  added = after.lines_played.value() - before.lines_played.value()
   added >= if is_moved { 1 } else { 0 }
 }
 
@@ -53,16 +52,15 @@ pub fn State.game(self) -> edit Game {
   game
 }
 
-// How many lines of moves the crew has played since the server started.
-fn State.lines_played(self) -> Int { @line_count.get(0) else 0 }
-
-// The game as it's been saved, and the count of lines at the same moment.
+// A game, and how many lines the crew had played at the same moment. Every map is drawn from one,
+// so that the server knows which lines its player has seen.
 pub data Snapshot { game: Game, lines_played: Int }
 
-pub fn current() -> Snapshot {
-  state = database.state()
-  Snapshot { game: state.game(), lines_played: state.lines_played() }
+fn State.snapshot(self) -> Snapshot {
+  Snapshot { game: @game(), lines_played: @lines_played.get() }
 }
+
+pub fn current() -> Snapshot { database.state().snapshot() }
 
 // A saved game carries on with its own seed.
 pub fn begin_game(seed: Int) {
@@ -84,8 +82,8 @@ pub fn pass_hour() {
   })
 }
 
-// What a line of moves did, the yard and the count as it left them, and the news that tells of it.
-pub data Played { events: List<Event>, yard: Yard, lines_played: Int, news_number: Int }
+// What a line of moves did, the game as it was saved, and the news that tells of it.
+pub data Played { events: List<Event>, saved: Snapshot, news_number: Int }
 
 // The line is legal, but it would pack a bunch, and the player's map is older than the latest line.
 pub data CrewMoved {}
@@ -94,7 +92,9 @@ pub data CrewMoved {}
 // player was last sent a map.
 pub fn play(name: Str, line: [Move], lines_at_map: Int) -> Played {
   claim if succeeds {
-    any was: Yard { rulebook.is_line(was, line, result.events, result.yard) }
+    any was: Yard {
+      rulebook.is_line(was, line, result.events, result.saved.game.yard)
+    }
   }
 
   claim saved_state.Database.change.calls.size == 1  // So the line isn't played twice.
@@ -105,39 +105,44 @@ pub fn play(name: Str, line: [Move], lines_at_map: Int) -> Played {
       old state.saved_game is some(was)
         and state.saved_game is some(now)
         and rulebook.is_line(was.yard, line, result.events, now.yard)
-        and identical(result.yard, now.yard)
+        and identical(result.saved.game.yard, now.yard)
     }
 
     // Nothing is packed if any line has been played since the player's map.
-    claim if succeeds and (old state).lines_played() != lines_at_map {
-      old state.saved_game is some(was) and result.yard.shed.packed == was.yard.shed.packed
+    claim if succeeds and (old state).lines_played.value() != lines_at_map {
+      old state.saved_game is some(was)
+        and result.saved.game.yard.shed.packed == was.yard.shed.packed
     }
 
     // Every line counts, and its own map is up to date.
     claim if succeeds {
-      state.lines_played() == (old state).lines_played() + 1
-        and result.lines_played == state.lines_played()
+      state.lines_played.value() == (old state).lines_played.value() + 1
+        and result.saved.lines_played == state.lines_played.value()
     }
 
     // A line is only refused for the crew's moves if there were some, and it's legal and packs.
     claim if fails CrewMoved(_) {
-      (old state).lines_played() != lines_at_map
+      (old state).lines_played.value() != lines_at_map
         and old state.saved_game is some(was)
         and rulebook.would_pack(was.yard, line)
     }
 
     gate_before = state.game().yard.shed.gate
-    packed_before = state.game().yard.shed.packed
-    events = state.game().play(line)
-
-    // This comes after the game's own refusals, and failing discards the moves.
-    has_packed = state.game().yard.shed.packed != packed_before
-    if has_packed and state.lines_played() != lines_at_map { fail CrewMoved {} }
-
-    lines_played = state.lines_played() + 1
-    state.line_count.put(0, lines_played)
+    events = state.play_unless_crew_moved(line, lines_at_map)
     news = wording.crew_news(name, events, gate_before, state.game().yard.shed.gate)
     news_number = state.news.post(news)
-    Played { events, yard: state.game().yard, lines_played, news_number }
+    Played { events, saved: state.snapshot(), news_number }
   })
+}
+
+// **Crewmates.** A line mustn't pack a bunch on an outdated map. The game's own refusals come
+// first, so the line is played before it's judged, and failing has the store discard its moves.
+fn State.play_unless_crew_moved(edit self, line: [Move], lines_at_map: Int) -> List<Event> {
+  packed_before = @game().yard.shed.packed
+  events = @game().play(line)
+  has_packed = @game().yard.shed.packed != packed_before
+  if has_packed and @lines_played.get() != lines_at_map { fail CrewMoved {} }
+
+  @lines_played.add_one()
+  events
 }

@@ -10,10 +10,9 @@ import ./forecast
 import ./game { Game, Refused }
 import ./moves { Move }
 import ./protocol
-import ./state { CrewMoved, database }
+import ./state { CrewMoved, database, Snapshot }
 import ./view
 import ./wording
-import ./yard { Yard }
 
 const max_line_size = 1_024
 
@@ -55,15 +54,16 @@ pub fn handle_connection(edit connection: listener.Connection) {
   }
 
   // Every map counts, and a line is judged by the last one.
-  claim never uses view.look except [Player.draw_map]
+  claim never uses view.look except [Player.draw_map_and_allow_packing]
   claim before state.play(_, _, lines_at_map) {
-    last Player.draw_map(_, _, lines_played) returned _ and lines_at_map == lines_played
+    last Player.draw_map_and_allow_packing(_, shown) returned _
+      and lines_at_map == shown.lines_played
   }
 
   // A map's count comes from the state that was last read or saved.
-  claim before Player.draw_map(_, _, lines_played) {
-    (last state.current returned now and lines_played == now.lines_played)
-      or (last state.play returned saved and lines_played == saved.lines_played)
+  claim before Player.draw_map_and_allow_packing(_, shown) {
+    (last state.current returned now and shown.lines_played == now.lines_played)
+      or (last state.play returned played and shown.lines_played == played.saved.lines_played)
   }
 
   connection.send("THE BANANA CABLEWAY\nWhat's your name?\n\n")
@@ -75,10 +75,12 @@ pub fn handle_connection(edit connection: listener.Connection) {
 
   connection.idle_timeout = forever  // A player may only watch. TCP keepalive drops a dead one.
   var player = Player { name, seen: database.state().news.latest() }
-  connection.send("Welcome to the crew, {name}. Type help for the rules.\n{player.look()}\n\n")
+  map = player.draw_map_and_allow_packing(state.current())
+  connection.send("Welcome to the crew, {name}. Type help for the rules.\n{map}\n\n")
   var allowance = rate_limit.Bucket.full(pace, Clock.monotonic())
   loop {
-    invariant last Player.draw_map(_, _, count) returned _ and player.lines_at_map == count
+    invariant last Player.draw_map_and_allow_packing(_, shown) returned _
+      and player.lines_at_map == shown.lines_played
 
     wait_for_turn(edit connection, edit allowance)
     request = protocol.parse(player.read_line(edit connection))
@@ -133,17 +135,18 @@ fn Player.respond(edit self, request: protocol.Request) -> Text {
 
   // A line is judged by the map before it, and only a map brings the player up to date.
   claim before state.play(_, _, lines_at_map) {
-    lines_at_map == old @lines_at_map and not Player.draw_map called
+    lines_at_map == old @lines_at_map and not Player.draw_map_and_allow_packing called
   }
 
-  claim if Player.draw_map called {
-    last Player.draw_map(_, _, lines_played) returned _ and @lines_at_map == lines_played
+  claim if Player.draw_map_and_allow_packing called {
+    last Player.draw_map_and_allow_packing(_, shown) returned _
+      and @lines_at_map == shown.lines_played
   } else {
     @lines_at_map == old @lines_at_map
   }
 
   match request {
-    :look => @look()
+    :look => @draw_map_and_allow_packing(state.current())
     :forecast => show_forecast(state.current().game)
     :tally => view.tally(state.current().game.yard)
     :play(line) => @play(line)
@@ -157,15 +160,10 @@ fn Player.respond(edit self, request: protocol.Request) -> Text {
   }
 }
 
-// Every map is drawn here. The yard and the count have to come from the same state.
-fn Player.draw_map(edit self, yard: Yard, lines_played: Int) -> Text {
-  @lines_at_map = lines_played
-  view.look(yard)
-}
-
-fn Player.look(edit self) -> Text {
-  now = state.current()
-  @draw_map(now.game.yard, now.lines_played)
+// Every map is drawn here. The player may then pack, until a crewmate plays another line.
+fn Player.draw_map_and_allow_packing(edit self, shown: Snapshot) -> Text {
+  @lines_at_map = shown.lines_played
+  view.look(shown.game.yard)
 }
 
 fn show_forecast(game: Game) -> Text {
@@ -175,14 +173,13 @@ fn show_forecast(game: Game) -> Text {
 
 // Plays the moves on a copy of the game, which is then dropped.
 fn Player.rehearse(edit self, line: [Move]) -> Text {
-  now = state.current()
-  var game = copy now.game
-  events = game.play(line) catch refused { return wording.refused(line, refused) }
+  var trial = state.current()
+  events = trial.game.play(line) catch refused { return wording.refused(line, refused) }
   """
     Only a trial. This is what would happen:
     {wording.events(events)}
-    {@draw_map(game.yard, now.lines_played)}
-    {show_forecast(game)}
+    {@draw_map_and_allow_packing(trial)}
+    {show_forecast(trial.game)}
     """
 }
 
@@ -194,14 +191,17 @@ fn Player.play(edit self, line: [Move]) -> Text {
     if state.play failed CrewMoved(_) {
       last state.current returned now and identical(shown, now.game.yard)
     } else {
-      any state.play(_, _, _) returned saved { identical(shown, saved.yard) }
+      any state.play(_, _, _) returned played { identical(shown, played.saved.game.yard) }
     }
   }
 
   played = state.play(@name, line, @lines_at_map) catch e {
     return match e {
       Refused(refused) => wording.refused(line, refused)
-      CrewMoved(_) => "No: the crew has moved since your last map. Nothing moved.\n{@look()}"
+      CrewMoved(_) => {
+        map = @draw_map_and_allow_packing(state.current())
+        "No: the crew has moved since your last map. Nothing moved.\n{map}"
+      }
       error.Error(failure) => @report_unsaved(failure)
     }
   }
@@ -209,7 +209,7 @@ fn Player.play(edit self, line: [Move]) -> Text {
   // The reply comes after any earlier news, and takes the place of the player's own item.
   earlier = @take_news(played.news_number - 1)
   @seen = played.news_number
-  "{earlier}{wording.events(played.events)}\n{@draw_map(played.yard, played.lines_played)}"
+  "{earlier}{wording.events(played.events)}\n{@draw_map_and_allow_packing(played.saved)}"
 }
 
 fn Player.report_unsaved(edit self, failure: error.Error) -> Text {
