@@ -8,6 +8,55 @@ import ./moves { Event, Move, Packing, Refusal }
 import ./shed { is_declined, is_gate_set, is_hour_at_shed, is_packed, is_served, loaded }
 import ./yard { Yard }
 
+// ## Hauls
+
+// A train's way from one cable to another. A push to the shed is a delivery instead.
+spec data Haul { from: Line, to: Line }
+
+// The haul that this move asks for. A fetch is the feed or pull that brings its bunch: they follow
+// a switch, and it goes to the line where the bunch hangs. The same rules then hold for them all.
+spec fn haul_for(yard: Yard, move: Move) -> Haul? {
+  match move {
+    :feed => Haul { from: yard.field.line, to: :main }
+    :push => Haul { from: :main, to: try yard.route.spur }
+    :pull => Haul { from: try yard.route.spur, to: :main }
+    :fetch(tag) => Haul { from: try line_with(yard, tag), to: :main }
+    :set_field(_) | :set_route(_) | :set_gate(_) | :couple(_, _) | :decline(_) => none
+  }
+}
+
+spec fn line_with(yard: Yard, tag: Int) -> Line? {
+  Line.all.first_where(line => position(yard.bunches(line), tag) is not none)
+}
+
+pub spec fn position(bunches: [Bunch], tag: Int) -> Int? {
+  bunches.find_where(bunch => bunch.serial % 99 + 1 == tag)
+}
+
+// Trains leave a spur by its left end, and any other line by its right.
+spec fn is_spur(line: Line) -> Bool { line is :spur_a | :spur_b | :spur_c }
+
+// How many bunches are in the train that's next to leave this line.
+spec fn next_train(yard: Yard, line: Line) -> Int {
+  if is_spur(line) { left_train(yard.bunches(line)) } else { right_train(yard.bunches(line)) }
+}
+
+// How many bunches would leave this line before the one at this position.
+spec fn ahead_of(yard: Yard, line: Line, at: Int) -> Int {
+  if is_spur(line) { at } else { yard.bunches(line).size - 1 - at }
+}
+
+// Two runs of bunches on a haul's way, one behind the other, as they hang from left to right.
+spec fn along(haul: Haul, behind: [Bunch], ahead: [Bunch]) -> [Bunch] {
+  if is_spur(haul.from) { ahead + behind } else { behind + ahead }
+}
+
+// The bunch with this tag is in the next train, so it can reach main without passing another.
+spec fn is_next_out(yard: Yard, line: Line, tag: Int) -> Bool {
+  at = position(yard.bunches(line), tag) else return false
+  line is not :main and ahead_of(yard, line, at) < next_train(yard, line)
+}
+
 // ## Moves
 
 // Whether the move can be played. Any other is refused.
@@ -19,31 +68,12 @@ pub spec fn is_legal(yard: Yard, move: Move) -> Bool {
       position(yard.bunches(line), one) is not none
         and position(yard.bunches(line), other) is not none
     }
-    :feed => can_haul(yard, right_train(yard.bunches(yard.field.line)), :main)
-    :push => match yard.route.spur {
-      some(spur) => can_haul(yard, right_train(yard.bunches(:main)), spur)
-      none => can_deliver(yard)
-    }
-    :pull => yard.route.spur is some(spur) and can_haul(yard, left_train(yard.bunches(spur)), :main)
-    :fetch(tag) => any line: Line {
-      is_next_out(yard, line, tag) and can_haul(yard, next_train(yard, line), :main)
-    }
+    :push if yard.route is :shed => can_deliver(yard)
+    :feed | :push | :pull | :fetch(_) => haul_for(yard, move) is some(haul)
+      and can_haul(yard, next_train(yard, haul.from), haul.to)
+      and if move is :fetch(tag) { is_next_out(yard, haul.from, tag) }
     :decline(number) => is_on_road(yard, number) and yard.hauls >= 2
   }
-}
-
-spec fn is_field_line(line: Line) -> Bool { line is :east | :west }
-
-// How many bunches are in the train that's next to leave this field line or spur.
-spec fn next_train(yard: Yard, line: Line) -> Int {
-  if is_field_line(line) { right_train(yard.bunches(line)) } else { left_train(yard.bunches(line)) }
-}
-
-// The bunch with this tag is in that train, so it can reach main without passing another.
-spec fn is_next_out(yard: Yard, line: Line, tag: Int) -> Bool {
-  at = position(yard.bunches(line), tag) else return false
-  ahead = if is_field_line(line) { yard.bunches(line).size - 1 - at } else { at }
-  line is not :main and ahead < next_train(yard, line)
 }
 
 spec fn is_on_road(yard: Yard, number: Int) -> Bool {
@@ -72,20 +102,13 @@ pub spec fn is_reason(yard: Yard, move: Move, reason: Refusal) -> Bool {
     } else {
       reason is :different_cables and has_tag(yard, one) and has_tag(yard, other)
     }
-    :feed =>
-      stops_haul(yard, yard.field.line, right_train(yard.bunches(yard.field.line)), :main, reason)
-    :push => match yard.route.spur {
-      some(spur) => stops_haul(yard, :main, right_train(yard.bunches(:main)), spur, reason)
-      none => stops_delivery(yard, reason)
-    }
-    :pull => match yard.route.spur {
-      some(spur) => stops_haul(yard, spur, left_train(yard.bunches(spur)), :main, reason)
-      none => reason is :shed_is_one_way
-    }
-    :fetch(tag) => if has_tag(yard, tag) {
-      any line: Line { stops_fetch(yard, line, tag, reason) }
-    } else {
-      reason == :no_such_bunch(tag)
+    :push if yard.route is :shed => stops_delivery(yard, reason)
+    :pull if yard.route is :shed => reason is :shed_is_one_way
+    :feed | :push | :pull => haul_for(yard, move) is some(haul)
+      and stops_haul(yard, haul, next_train(yard, haul.from), reason)
+    :fetch(tag) => match haul_for(yard, move) {
+      some(haul) => stops_fetch(yard, haul, tag, reason)
+      none => reason == :no_such_bunch(tag)
     }
     :decline(number) => if is_on_road(yard, number) {
       reason is :too_few_hauls(2, left) and left == yard.hauls and left < 2
@@ -95,31 +118,26 @@ pub spec fn is_reason(yard: Yard, move: Move, reason: Refusal) -> Bool {
   }
 }
 
-spec fn has_tag(yard: Yard, tag: Int) -> Bool {
-  any line: Line { position(yard.bunches(line), tag) is not none }
-}
+spec fn has_tag(yard: Yard, tag: Int) -> Bool { line_with(yard, tag) is not none }
 
-// The bunch hangs on this line, and the reason is the first of these that's true.
-spec fn stops_fetch(yard: Yard, line: Line, tag: Int, reason: Refusal) -> Bool {
-  bunches = yard.bunches(line)
+// The reason is the first of these that's true.
+spec fn stops_fetch(yard: Yard, haul: Haul, tag: Int, reason: Refusal) -> Bool {
+  bunches = yard.bunches(haul.from)
   at = position(bunches, tag) else return false
   train_size = train_at(bunches, at)
-  if line is :main { return reason is :already_on_main }
+  if haul.from is :main { return reason is :already_on_main }
   if yard.hauls == 0 { return reason is :no_hauls }
-  if not can_haul(yard, train_size, :main) {
-    return stops_haul(yard, line, train_size, :main, reason)
-  }
+  if not can_haul(yard, train_size, haul.to) { return stops_haul(yard, haul, train_size, reason) }
 
-  first_out = if is_field_line(line) { bunches.last() } else { bunches.first() }
-  not is_next_out(yard, line, tag)
-    and first_out is some(bunch)
-    and reason == :in_the_way(bunch.tag())
+  not is_next_out(yard, haul.from, tag) and any place, bunch in bunches {
+    ahead_of(yard, haul.from, place) == 0 and reason == :in_the_way(bunch.tag())
+  }
 }
 
-spec fn stops_haul(yard: Yard, from: Line, train_size: Int, to: Line, reason: Refusal) -> Bool {
-  :no_room(line, room, needed) = reason else return stops_any_haul(yard, from, reason)
-  line == to
-    and room == to.capacity - yard.bunches(to).size
+spec fn stops_haul(yard: Yard, haul: Haul, train_size: Int, reason: Refusal) -> Bool {
+  :no_room(line, room, needed) = reason else return stops_any_haul(yard, haul.from, reason)
+  line == haul.to
+    and room == line.capacity - yard.bunches(line).size
     and room < needed
     and needed == train_size
 }
@@ -134,34 +152,28 @@ spec fn stops_any_haul(yard: Yard, from: Line, reason: Refusal) -> Bool {
     or (reason == :empty(from) and yard.bunches(from).is_empty())
 }
 
-pub spec fn position(bunches: [Bunch], tag: Int) -> Int? {
-  bunches.find_where(bunch => bunch.serial % 99 + 1 == tag)
-}
-
 // The move took the yard from `before` to `after`, and was reported as `event`.
 pub spec fn is_move(before: Yard, move: Move, event: Event, after: Yard) -> Bool {
   opaque
-  keeps_order(before, move, event, after)
+  keeps_order(before, move, after)
     and is_last_in_first_out(before, move, event, after)
     and is_move_at_shed(before, move, after)
     and does_as_reported(before, move, event, after)
-    and sets_switches(before, move, event, after)
+    and sets_switches(before, move, after)
     and after.shed.gate == (if move is :set_gate(gate) { gate } else { before.shed.gate })
     and after.hauls == before.hauls - hauls_for(move)
     and (after.hour, after.picked, after.spoiled) == (before.hour, before.picked, before.spoiled)
 }
 
-// A fetch sets the switch of the line that it hauls from, and leaves the other alone.
-spec fn sets_switches(before: Yard, move: Move, event: Event, after: Yard) -> Bool {
+// A fetch sets one switch, so that a plain feed or pull would make the same haul, and it leaves the
+// other alone.
+spec fn sets_switches(before: Yard, move: Move, after: Yard) -> Bool {
   match move {
     :set_field(field) => after.field == field and after.route == before.route
     :set_route(route) => after.route == route and after.field == before.field
-    :fetch(_) => event is :hauled(_, from, _)
-      and if is_field_line(from) {
-        after.field.line == from and after.route == before.route
-      } else {
-        after.route.spur == from and after.field == before.field
-      }
+    :fetch(_) => haul_for(before, move) is some(haul)
+      and ((haul_for(after, :feed) == haul and after.route == before.route)
+        or (haul_for(after, :pull) == haul and after.field == before.field))
     else => after.field == before.field and after.route == before.route
   }
 }
@@ -184,48 +196,34 @@ spec fn is_move_at_shed(before: Yard, move: Move, after: Yard) -> Bool {
 }
 
 // **Order.** No move reorders the bunches on a cable.
-spec fn keeps_order(before: Yard, move: Move, event: Event, after: Yard) -> Bool {
+spec fn keeps_order(before: Yard, move: Move, after: Yard) -> Bool {
   match move {
     :set_field(_) | :set_route(_) | :decline(_) | :set_gate(_) => after.cables == before.cables
     :couple(_, _) => every line: Line {
       is_in_same_order(before.bunches(line), after.bunches(line))
     }
-    :feed => is_shifted(before, after, before.field.line, :main)
-    :push | :pull => match before.route.spur {
-      some(spur) => is_shifted(before, after, :main, spur)
-      none => is_delivered(before, after)
-    }
-    :fetch(_) => event is :hauled(_, from, _)
-      and if is_field_line(from) {
-        is_shifted(before, after, from, :main)
-      } else {
-        is_shifted(before, after, :main, from)
-      }
+    :push if before.route is :shed => is_delivered(before, after)
+    :feed | :push | :pull | :fetch(_) =>
+      haul_for(before, move) is some(haul) and is_shifted(before, haul, after)
   }
 }
 
 // **Spurs.** Bunches go in and come out at the same end, so the last one in is the first one out.
 spec fn is_last_in_first_out(before: Yard, move: Move, event: Event, after: Yard) -> Bool {
-  spur = after.route.spur else return move is not :pull
-  match move {
-    :push => event is :hauled(train, _, _)
-      and train.size > 0
-      and after.bunches(spur) == train + before.bunches(spur)
-    :pull => event is :hauled(train, _, _)
-      and train.size > 0
-      and before.bunches(spur) == train + after.bunches(spur)
-    :fetch(_) => event is :hauled(train, from, _)
-      and (from != spur or before.bunches(spur) == train + after.bunches(spur))
-    :set_field(_) | :set_route(_) | :couple(_, _) | :feed | :decline(_) | :set_gate(_) => true
-  }
+  Haul { from, to } = haul_for(before, move) else return true
+  :hauled(train, _, _) = event else return false
+  train.size > 0
+    and if is_spur(to) { after.bunches(to) == train + before.bunches(to) }
+    and if is_spur(from) { before.bunches(from) == train + after.bunches(from) }
 }
 
 // Read along the two cables, the same bunches are in the same order as before, and every other
 // cable is left alone.
-spec fn is_shifted(before: Yard, after: Yard, left: Line, right: Line) -> Bool {
-  after.bunches(left) + after.bunches(right) == before.bunches(left) + before.bunches(right)
+spec fn is_shifted(before: Yard, haul: Haul, after: Yard) -> Bool {
+  along(haul, after.bunches(haul.from), after.bunches(haul.to))
+      == along(haul, before.bunches(haul.from), before.bunches(haul.to))
     and every line: Line {
-      line == left or line == right or after.bunches(line) == before.bunches(line)
+      line == haul.from or line == haul.to or after.bunches(line) == before.bunches(line)
     }
 }
 
@@ -259,24 +257,10 @@ spec fn does_as_reported(before: Yard, move: Move, event: Event, after: Yard) ->
     :couple(one, other) => every line: Line {
       is_recoupled(before.bunches(line), one, other, event, after.bunches(line))
     }
-    :feed => is_hauled_right(before, before.field.line, :main, event, after)
-    :push => match before.route.spur {
-      some(spur) => is_hauled_right(before, :main, spur, event, after)
-      none => is_unloaded(before, event, after)
-    }
-    :pull => before.route.spur is some(spur)
-      and event is :hauled(train, from, :main)
-      and from == spur
-      and train.size == left_train(before.bunches(spur))
-    :fetch(tag) => event is :hauled(train, from, :main)
-      and is_next_out(before, from, tag)
-      and train.size == next_train(before, from)
-      and after.bunches(:main)
-        == if is_field_line(from) {
-          train + before.bunches(:main)
-        } else {
-          before.bunches(:main) + train
-        }
+    :push if before.route is :shed => is_unloaded(before, event, after)
+    :feed | :push | :pull | :fetch(_) => haul_for(before, move) is some(haul)
+      and is_hauled(before, haul, event, after)
+      and if move is :fetch(tag) { is_next_out(before, haul.from, tag) }
     :decline(number) => event == :declined(number)
     :set_gate(gate) => event == :gate_set(gate)
   }
@@ -303,11 +287,11 @@ spec fn is_recoupled(before: [Bunch], one: Int, other: Int, event: Event, after:
     }
 }
 
-spec fn is_hauled_right(before: Yard, left: Line, right: Line, event: Event, after: Yard) -> Bool {
+spec fn is_hauled(before: Yard, haul: Haul, event: Event, after: Yard) -> Bool {
   event is :hauled(train, from, to)
-    and (from, to) == (left, right)
-    and train.size == right_train(before.bunches(left))
-    and after.bunches(right) == train + before.bunches(right)
+    and (from, to) == (haul.from, haul.to)
+    and train.size == next_train(before, from)
+    and after.bunches(to) == along(haul, train, before.bunches(to))
 }
 
 // The first train is unloaded from its head, to its end or to a bunch that no order wants.

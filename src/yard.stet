@@ -68,10 +68,10 @@ pub fn Yard.hanging(self) -> Int { @cables.sum(cable => cable.bunches.size) }
 // ## Moves
 
 pub fn Yard.play(edit self, move: Move) -> Event fails Refusal {
-  claim succeeds == rulebook.is_legal(old self, move)
+  claim succeeds == rulebook.is_legal(old self, move) by { cases move }
   claim if fails { identical(self, old self) }
   claim if fails Refusal(reason) { rulebook.is_reason(old self, move, reason) }
-  claim if succeeds { rulebook.is_move(old self, move, result, self) }
+  claim if succeeds { rulebook.is_move(old self, move, result, self) } by { cases move }
 
   match move {
     :set_field(field) => {
