@@ -45,7 +45,7 @@ pub fn waits(shed: Shed) -> List<Wait> {
   var future = copy shed, found = List<Wait>(), hours = 0
   while not future.road.is_empty() {
     hours += 1
-    _ = future.pass_hour()
+    _ = future.count_down_docks()
     if future.dock_next() is some(truck) { found.push(Wait { truck, hours }) }
   }
 

@@ -43,7 +43,7 @@ fn cheapest_delivery(yard: Yard, spurs: [Route]) -> Yard? {
   var choices = List<Yard>()
   for line in Line.all {
     for bunch in yard.bunches(line) {
-      if not yard.shed.trucks.any(truck => truck.wanted.has(bunch.kind())) { continue }
+      if not yard.shed.docked.any(truck => truck.wanted.has(bunch.kind())) { continue }
       var trial = copy yard
       if trial.dig_out(line, bunch, spurs) { choices.push(trial) }
     }
@@ -72,7 +72,7 @@ test "a simple crew fills most orders but not all, and far fewer without the spu
 
 test "a crew that shuts the gate and fills the docked trucks can stop, and keep its streak" {
   var game = Game.new(1)
-  while game.yard.shed.streak == 0 or not game.yard.shed.trucks.is_empty() {
+  while game.yard.shed.streak == 0 or not game.yard.shed.docked.is_empty() {
     expect game.yard.hour < 1_000
     while cheapest_delivery(game.yard, [:a, :b, :c]) is some(next) { game.yard = next }
     _ = game.play([:set_gate(if game.yard.shed.streak > 0 { :shut } else { :open })])
@@ -87,7 +87,7 @@ test "a crew that shuts the gate and fills the docked trucks can stop, and keep 
 
 test "a docked truck may want a size that neither hangs nor is picked before it leaves" {
   game = Game.new(12517)
-  truck = game.yard.shed.trucks[0]
+  truck = game.yard.shed.docked[0]
   expect truck.wanted.any(kind => kind.size is :small)
   expect Line.all.all(line => game.yard.bunches(line).all(bunch => bunch.size is not :small))
   for ahead in 0..truck.hours_left {

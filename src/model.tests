@@ -199,7 +199,7 @@ fn expect_same(yard: Yard, model: Model) {
     expect model.lines[Int(line)] == if Int(line) <= main_line { drawn.reversed() } else { drawn }
   }
 
-  expect model.lorries == yard.shed.trucks.map(truck => Lorry {
+  expect model.lorries == yard.shed.docked.map(truck => Lorry {
     number: truck.number,
     leaves_at: yard.hour + truck.hours_left,
     wants: truck.wanted.map(kind => (kind.size, Int(kind.ripeness))),

@@ -89,7 +89,7 @@ pub spec fn can_deliver(yard: Yard) -> Bool {
 }
 
 spec fn is_wanted(yard: Yard, bunch: Bunch) -> Bool {
-  yard.shed.trucks.any(truck => truck.wanted.has(bunch.kind()))
+  yard.shed.docked.any(truck => truck.wanted.has(bunch.kind()))
 }
 
 // What a player is told of a refused move is true of the yard, and is about that move.
@@ -313,7 +313,7 @@ pub spec fn is_unloaded(before: Yard, event: Event, after: Yard) -> Bool {
 pub spec fn names_trucks(before: Yard, packed: [Packing]) -> Bool {
   was = before.bunches(:main)
   packed.size <= was.size and every at, packing in packed {
-    is_served(loaded(before.shed.trucks, was[was.size - at..]), packing.bunch.kind(), packing.truck)
+    is_served(loaded(before.shed.docked, was[was.size - at..]), packing.bunch.kind(), packing.truck)
   }
 }
 
@@ -427,7 +427,7 @@ pub proof fn hours_bring_nothing_back(before: Yard, arrived: Arrivals, after: Ya
 }
 
 spec fn is_docked(yard: Yard, number: Int) -> Bool {
-  yard.shed.trucks.any(truck => truck.number == number)
+  yard.shed.docked.any(truck => truck.number == number)
 }
 
 // No move docks a truck, brings one back, or changes one on the road, so nothing is packed for it.
@@ -435,7 +435,7 @@ spec fn is_docked(yard: Yard, number: Int) -> Bool {
 pub proof fn moves_leave_the_road_alone(before: Yard, move: Move, event: Event, after: Yard) {
   require is_move(before, move, event, after)
 
-  claim every truck in after.shed.trucks { is_docked(before, truck.number) }
+  claim every truck in after.shed.docked { is_docked(before, truck.number) }
   claim every truck in after.shed.road { before.shed.road.has(truck) }
   claim every truck in before.shed.road {
     after.shed.road.has(truck) == (move != :decline(truck.number))
@@ -447,14 +447,14 @@ pub proof fn hours_keep_the_roads_promises(before: Yard, arrived: Arrivals, afte
   require is_hour(before, arrived, after)
 
   claim every truck in before.shed.road {
-    after.shed.road.has(truck) or after.shed.trucks.has(truck)
+    after.shed.road.has(truck) or after.shed.docked.has(truck)
   }
 
   claim every truck in after.shed.road {
     before.shed.road.has(truck) or truck.number > before.shed.orders
   }
 
-  claim every truck in after.shed.trucks {
+  claim every truck in after.shed.docked {
     is_docked(before, truck.number)
       or before.shed.road.has(truck)
       or truck.number > before.shed.orders
@@ -466,8 +466,8 @@ pub proof fn a_shut_gate_keeps_the_streak(before: Yard, arrived: Arrivals, after
   require is_hour(before, arrived, after) and before.shed.gate is :shut
 
   claim after.shed.gate is :shut
-  claim every truck in after.shed.trucks { is_docked(before, truck.number) }
-  claim if before.shed.trucks.is_empty() {
+  claim every truck in after.shed.docked { is_docked(before, truck.number) }
+  claim if before.shed.docked.is_empty() {
     (after.shed.streak, after.shed.missed) == (before.shed.streak, before.shed.missed)
   }
 }
@@ -477,7 +477,7 @@ pub proof fn a_shut_gate_keeps_the_streak(before: Yard, arrived: Arrivals, after
 pub proof fn an_unfilled_truck_ends_the_streak(before: Yard, arrived: Arrivals, after: Yard) {
   require is_hour(before, arrived, after)
 
-  claim every truck in before.shed.trucks { not is_legal(before, :decline(truck.number)) }
+  claim every truck in before.shed.docked { not is_legal(before, :decline(truck.number)) }
   claim after.shed.streak
-    == if before.shed.trucks.any(truck => truck.hours_left == 1) { 0 } else { before.shed.streak }
+    == if before.shed.docked.any(truck => truck.hours_left == 1) { 0 } else { before.shed.streak }
 }

@@ -13,7 +13,7 @@ pub data Truck { number: Size, hours_left: Size, wanted: List<Kind> }
 pub type Gate = open | shut
 
 pub type Shed {
-  pub readonly trucks: List<Truck> = [],  // at the docks, in the order that they came
+  pub readonly docked: List<Truck> = [],  // in the order that they came
   pub readonly road: List<Truck> = [],    // waiting for a dock, with the next one first
   pub readonly gate: Gate = :open,
   pub readonly orders: Size = 0,  // how many trucks have ever come
@@ -25,21 +25,21 @@ pub type Shed {
   pub readonly packed: Size = 0,  // bunches
 }
   // Each order is on the road, open, filled, missed or declined, and is counted once.
-  claim @orders == @road.size + @trucks.size + @filled + @missed + @declined
-  claim @trucks.size <= docks and @road.size <= road_capacity
+  claim @orders == @road.size + @docked.size + @filled + @missed + @declined
+  claim @docked.size <= docks and @road.size <= road_capacity
 
   // No truck is there twice, and none has passed another.
   // allow(slow-guard): there are six trucks at most.
-  claim is_in_order(@trucks) and is_in_order(@road) and every docked in @trucks {
-    every waiting in @road { docked.number < waiting.number }
+  claim is_in_order(@docked) and is_in_order(@road) and every truck in @docked {
+    every waiting in @road { truck.number < waiting.number }
   }
 
   // So the next to come gets a number of its own.
-  claim @trucks.all(truck => truck.number <= @orders)
+  claim @docked.all(truck => truck.number <= @orders)
     and @road.all(truck => truck.number <= @orders)
 
   // A truck is only there while it has time left and wants something.
-  claim every truck in @trucks { truck.hours_left > 0 and truck.wanted.size > 0 }
+  claim every truck in @docked { truck.hours_left > 0 and truck.wanted.size > 0 }
   claim every truck in @road { truck.hours_left > 0 and truck.wanted.size > 0 }
 
 spec fn is_in_order(trucks: [Truck]) -> Bool {
@@ -48,7 +48,8 @@ spec fn is_in_order(trucks: [Truck]) -> Bool {
   }
 }
 
-pub Shed is store.Row
+// Games have been saved with this field's name from before there was a road.
+pub Shed is store.Row { docked as "trucks" }
 
 pub fn Shed.new() -> Shed { Shed {} }
 
@@ -63,9 +64,9 @@ pub fn Shed.join_road(edit self, order: Order) -> Truck? {
 
 // Docks the first truck on the road if it can, and returns it.
 pub fn Shed.dock_next(edit self) -> Truck? {
-  if @gate is :shut or @road.is_empty() or @trucks.size >= docks { return none }
+  if @gate is :shut or @road.is_empty() or @docked.size >= docks { return none }
   truck = @road.remove(0)
-  @trucks.push(truck)
+  @docked.push(truck)
   truck
 }
 
@@ -88,15 +89,16 @@ pub spec fn is_declined(before: Shed, number: Int, after: Shed) -> Bool {
   at = before.road.find_where(truck => truck.number == number) else return false
   after.road == before.road.without(at)
     and after.declined == before.declined + 1
-    and after.trucks == before.trucks
+    and after.docked == before.docked
     and (after.filled, after.missed, after.packed) == (before.filled, before.missed, before.packed)
     and (after.streak, after.best_streak) == (before.streak, before.best_streak)
 }
 
-// Returns the trucks whose time has run out, which leave short.
-pub fn Shed.pass_hour(edit self) -> List<Truck> {
-  leaving = @trucks.filter(truck => truck.hours_left == 1)
-  @trucks = @trucks
+// Takes an hour off each docked truck's stay. Returns those whose time has run out, which leave
+// short. Yard.pass_hour then moves the road.
+pub fn Shed.count_down_docks(edit self) -> List<Truck> {
+  leaving = @docked.filter(truck => truck.hours_left == 1)
+  @docked = @docked
     .filter(truck => truck.hours_left != 1)
     .map(truck => Truck { ..truck, hours_left: truck.hours_left - 1 })
   @missed += leaving.size
@@ -106,15 +108,15 @@ pub fn Shed.pass_hour(edit self) -> List<Truck> {
 
 // What an hour does to the shed, when it brings this order.
 pub spec fn is_hour_at_shed(before: Shed, order: Order?, after: Shed) -> Bool {
-  staying = before.trucks.filter(truck => truck.hours_left > 1)
-  leaving = before.trucks.size - staying.size
+  staying = before.docked.filter(truck => truck.hours_left > 1)
+  leaving = before.docked.size - staying.size
 
   // A truck that stays wants just what it did, and has an hour less.
-  after.trucks.size >= staying.size
+  after.docked.size >= staying.size
     and every at, was in staying {
-      after.trucks[at].number == was.number
-        and after.trucks[at].wanted == was.wanted
-        and after.trucks[at].hours_left == was.hours_left - 1
+      after.docked[at].number == was.number
+        and after.docked[at].wanted == was.wanted
+        and after.docked[at].hours_left == was.hours_left - 1
     }
     and is_road_moved(before, order, staying.size, after)
     and after.missed == before.missed + leaving
@@ -128,13 +130,13 @@ pub spec fn is_hour_at_shed(before: Shed, order: Order?, after: Shed) -> Bool {
 // **The road.** The order's truck joins at the back if there's room. Then the first one docks, just
 // as it was, if the gate is open and there's a dock for it. No other truck comes or changes.
 spec fn is_road_moved(before: Shed, order: Order?, docks_in_use: Int, after: Shed) -> Bool {
-  docked = after.trucks[docks_in_use.clamp(0, after.trucks.size)..]
-  line = docked + after.road
-  line.size >= before.road.size
-    and line[..before.road.size] == before.road
-    and is_joined(order, before.road.size, before.orders + 1, line[before.road.size..])
-    and docked.size
-      == if before.gate is :open and line.size > 0 and docks_in_use < 3 { 1 } else { 0 }
+  newly_docked = after.docked[docks_in_use.clamp(0, after.docked.size)..]
+  queue = newly_docked + after.road
+  queue.size >= before.road.size
+    and queue[..before.road.size] == before.road
+    and is_joined(order, before.road.size, before.orders + 1, queue[before.road.size..])
+    and newly_docked.size
+      == if before.gate is :open and queue.size > 0 and docks_in_use < 3 { 1 } else { 0 }
 }
 
 spec fn is_joined(order: Order?, waiting: Int, number: Int, came: [Truck]) -> Bool {
@@ -150,7 +152,7 @@ spec fn is_joined(order: Order?, waiting: Int, number: Int, came: [Truck]) -> Bo
 
 // How many bunches of this kind the open orders still ask for.
 pub spec fn Shed.demand(self, kind: Kind) -> Int {
-  @trucks.sum(truck => truck.wanted.count(wanted => wanted == kind))
+  @docked.sum(truck => truck.wanted.count(wanted => wanted == kind))
 }
 
 // Packs the bunch on the truck that wants it and leaves soonest, or on a tie, the one that came
@@ -158,7 +160,7 @@ pub spec fn Shed.demand(self, kind: Kind) -> Int {
 // nothing more has left.
 pub fn Shed.receive(edit self, bunch: Bunch) -> Truck? {
   // **The shed.** It takes a bunch exactly when an open order asks for that size and ripeness.
-  claim (result is not none) == (old @trucks).any(truck => truck.wanted.has(bunch.kind()))
+  claim (result is not none) == (old @docked).any(truck => truck.wanted.has(bunch.kind()))
   claim if result is none { identical(self, old self) }
 
   // No truck gets more than it ordered, and no part of an order is dropped without its bunch.
@@ -173,24 +175,24 @@ pub fn Shed.receive(edit self, bunch: Bunch) -> Truck? {
     == old @filled + if result is some(truck) and truck.wanted.size == 0 { 1 } else { 0 }
 
   claim if result is not none { is_packed(old self, [bunch], self) }
-  claim if result is some(truck) { is_served(old @trucks, bunch.kind(), truck) }
+  claim if result is some(truck) { is_served(old @docked, bunch.kind(), truck) }
 
   at = @soonest_truck_for(bunch.kind()) else return none
-  edit wanted = @trucks[at].wanted
+  edit wanted = @docked[at].wanted
   _ = wanted.remove(wanted.find(bunch.kind()) else panic("this truck wants it"))
   @packed += 1
-  if not wanted.is_empty() { return @trucks[at] }
+  if not wanted.is_empty() { return @docked[at] }
 
   @filled += 1
   @streak += 1
   @best_streak = max(@best_streak, @streak)
-  @trucks.remove(at)
+  @docked.remove(at)
 }
 
 // What packing these bunches does to the shed. They arrive from the end of the list.
 pub spec fn is_packed(before: Shed, bunches: [Bunch], after: Shed) -> Bool {
-  left_full = before.trucks.size - after.trucks.size
-  after.trucks == loaded(before.trucks, bunches)
+  left_full = before.docked.size - after.docked.size
+  after.docked == loaded(before.docked, bunches)
     and after.road == before.road
     and after.packed == before.packed + bunches.size
     and after.filled == before.filled + left_full
@@ -202,50 +204,50 @@ pub spec fn is_packed(before: Shed, bunches: [Bunch], after: Shed) -> Bool {
 }
 
 // The trucks that are still there once these bunches are packed, with what they still want.
-pub spec fn loaded(trucks: [Truck], bunches: [Bunch]) -> [Truck] {
-  claim result.size <= trucks.size
-  claim every truck in result { trucks.any(was => was.number == truck.number) }
+pub spec fn loaded(docked: [Truck], bunches: [Bunch]) -> [Truck] {
+  claim result.size <= docked.size
+  claim every truck in result { docked.any(was => was.number == truck.number) }
 
-  last_to_arrive = bunches.first() else return trucks
-  with_one_packed(loaded(trucks, bunches[1..]), last_to_arrive.kind())
+  last_to_arrive = bunches.first() else return docked
+  with_one_packed(loaded(docked, bunches[1..]), last_to_arrive.kind())
 }
 
-spec fn with_one_packed(trucks: [Truck], kind: Kind) -> [Truck] {
-  at = trucks.find_where(truck => is_due_first(trucks, truck, kind)) else return trucks
-  truck = trucks[at]
-  request = truck.wanted.find(kind) else return trucks
+spec fn with_one_packed(docked: [Truck], kind: Kind) -> [Truck] {
+  at = docked.find_where(truck => is_due_first(docked, truck, kind)) else return docked
+  truck = docked[at]
+  request = truck.wanted.find(kind) else return docked
   wanted = truck.wanted.without(request)
   if wanted.size == 0 {
-    trucks.without(at)
+    docked.without(at)
   } else {
-    trucks.with_item_at(at, Truck { ..truck, wanted })
+    docked.with_item_at(at, Truck { ..truck, wanted })
   }
 }
 
 // This is the truck that gets a bunch of this kind, with what it still wants after that.
-pub spec fn is_served(trucks: [Truck], kind: Kind, served: Truck) -> Bool {
-  at = trucks.find_where(truck => is_due_first(trucks, truck, kind)) else return false
-  request = trucks[at].wanted.find(kind) else return false
-  served.number == trucks[at].number and served.wanted == trucks[at].wanted.without(request)
+pub spec fn is_served(docked: [Truck], kind: Kind, served: Truck) -> Bool {
+  at = docked.find_where(truck => is_due_first(docked, truck, kind)) else return false
+  request = docked[at].wanted.find(kind) else return false
+  served.number == docked[at].number and served.wanted == docked[at].wanted.without(request)
 }
 
 // The truck wants this kind, and no other that does leaves sooner.
-spec fn is_due_first(trucks: [Truck], truck: Truck, kind: Kind) -> Bool {
-  truck.wanted.has(kind) and every other in trucks {
+spec fn is_due_first(docked: [Truck], truck: Truck, kind: Kind) -> Bool {
+  truck.wanted.has(kind) and every other in docked {
     not other.wanted.has(kind) or truck.hours_left <= other.hours_left
   }
 }
 
 fn Shed.soonest_truck_for(self, kind: Kind) -> Size? {
-  claim (result is not none) == @trucks.any(truck => truck.wanted.has(kind))
+  claim (result is not none) == @docked.any(truck => truck.wanted.has(kind))
   claim if result is some(at) {
-    @trucks.find_where(truck => is_due_first(@trucks, truck, kind)) == at
+    @docked.find_where(truck => is_due_first(@docked, truck, kind)) == at
   }
 
   var soonest: Size? = none
-  for at, truck in @trucks {
+  for at, truck in @docked {
     if not truck.wanted.has(kind) { continue }
-    if soonest is some(best) and @trucks[best].hours_left <= truck.hours_left { continue }
+    if soonest is some(best) and @docked[best].hours_left <= truck.hours_left { continue }
     soonest = at
   }
 

@@ -9,9 +9,9 @@ fn Shed.open_order(edit self, wanted: List<Kind>, stay: Size) {
 test "a truck waits for its hours, and then its order is missed" {
   var shed = Shed.new()
   shed.open_order([small_green], stay: 2)
-  expect shed.pass_hour() == []
-  expect shed.pass_hour().map(truck => truck.number) == [1]
-  expect shed.trucks == [] and shed.missed == 1
+  expect shed.count_down_docks() == []
+  expect shed.count_down_docks().map(truck => truck.number) == [1]
+  expect shed.docked == [] and shed.missed == 1
 }
 
 test "a fourth truck finds no dock, and a seventh no room on the road" {
@@ -30,7 +30,7 @@ test "a fourth truck finds no dock, and a seventh no room on the road" {
 test "a truck's order isn't open, and its stay doesn't start, until it docks" {
   var shed = Shed.new()
   waiting = shed.join_road(Order { wanted: [small_green], stay: 2 })
-  for _ in 0..100 { expect shed.pass_hour() == [] }
+  for _ in 0..100 { expect shed.count_down_docks() == [] }
   expect shed.receive(small_green_bunch) is none
 
   expect shed.dock_next() == waiting
@@ -60,9 +60,9 @@ test "an order is tallied with its last bunch, and a missed one ends the streak"
   expect shed.filled == 0
 
   _ = shed.receive(small_green_bunch)
-  expect (shed.filled, shed.streak, shed.trucks.size) == (1, 1, 1)
+  expect (shed.filled, shed.streak, shed.docked.size) == (1, 1, 1)
 
-  _ = shed.pass_hour()
+  _ = shed.count_down_docks()
   expect (shed.filled, shed.missed, shed.streak, shed.best_streak) == (1, 1, 0, 1)
 }
 

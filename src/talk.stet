@@ -168,7 +168,7 @@ fn Player.draw_map_and_allow_packing(edit self, shown: Snapshot) -> Text {
 
 fn show_forecast(game: Game) -> Text {
   shed = game.yard.shed
-  view.forecast(shed.trucks, forecast.waits(shed), forecast.outlooks(game))
+  view.forecast(shed.docked, forecast.waits(shed), forecast.outlooks(game))
 }
 
 // Plays the moves on a copy of the game, which is then dropped.

@@ -36,7 +36,7 @@ pub fn look(yard: Yard) -> Text {
     })
   }
 
-  for truck in yard.shed.trucks {
+  for truck in yard.shed.docked {
     rows.push(
       "  Truck {truck.number} leaves in {truck.hours_left}h and wants {kinds(truck.wanted)}"
     )
@@ -68,7 +68,7 @@ fn draw_cable(yard: Yard, line: Line) -> Text {
 
 fn draw_shed(shed: Shed) -> Text {
   gate = if shed.gate is :shut { " gate shut" } else { "" }
-  "--[ {shed.trucks.size.with_noun("truck", "trucks")} ]{gate}"
+  "--[ {shed.docked.size.with_noun("truck", "trucks")} ]{gate}"
 }
 
 pub fn label(bunch: Bunch) -> Text { "{bunch.tag().zero_pad(2)}{code(bunch.kind())}" }
@@ -78,14 +78,14 @@ pub fn kinds(wanted: [Kind]) -> Text { wanted.map(kind => code(kind)).join(" ") 
 fn code(kind: Kind) -> Text { "{kind.size.letter}{kind.ripeness.letter}" }
 
 // Each column is an hour, so a truck's row shows which ripenesses it will still be there for.
-pub fn forecast(trucks: [Truck], waits: [Wait], outlooks: [Outlook]) -> Text {
+pub fn forecast(docked: [Truck], waits: [Wait], outlooks: [Outlook]) -> Text {
   var rows: List<(Text, Text)> = [("hours ahead", "0    5    10   15   20   25   30   35")]
   for outlook in outlooks {
     strip = outlook.hours.map(ripeness => ripeness.letter).join("")
     rows.push(("{outlook.line.title.pad_end(6)} {label(outlook.bunch)}", strip))
   }
 
-  for truck in trucks { rows.push(truck_row(truck, wait: 0)) }
+  for truck in docked { rows.push(truck_row(truck, wait: 0)) }
 
   // A truck behind a shut gate waits for as long as a strip can show.
   for wait in waits {
@@ -109,7 +109,7 @@ fn truck_row(truck: Truck, wait: Size) -> (Text, Text) {
 pub fn tally(yard: Yard) -> Text {
   shed = yard.shed
   gone = "{shed.filled} filled, {shed.missed} missed, {shed.declined} declined"
-  present = "{shed.trucks.size} open, {shed.road.size} on the road"
+  present = "{shed.docked.size} open, {shed.road.size} on the road"
   fates = "{yard.hanging()} hanging + {shed.packed} packed + {yard.spoiled} spoiled"
   """
     Orders: {gone}, {present}.

@@ -36,7 +36,7 @@ test "the map lists the road in order, below the docked trucks" {
 }
 
 fn forecast_of(game: Game) -> Text {
-  forecast(game.yard.shed.trucks, waits(game.yard.shed), outlooks(game))
+  forecast(game.yard.shed.docked, waits(game.yard.shed), outlooks(game))
 }
 
 test "the forecast lines up bunches and trucks under the hours" {

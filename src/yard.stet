@@ -251,7 +251,7 @@ pub fn Yard.pass_hour(edit self, arrived: Arrivals) -> List<Happening> {
     happened.push(:picked(bunch, pick.field.line))
   }
 
-  for truck in @shed.pass_hour() { happened.push(:truck_missed(truck)) }
+  for truck in @shed.count_down_docks() { happened.push(:truck_missed(truck)) }
   joined = if arrived.order is some(order) { @shed.join_road(order) } else { none }
   docked = @shed.dock_next()
   if joined is some(truck) and joined != docked { happened.push(:truck_joined(truck)) }

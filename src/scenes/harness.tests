@@ -104,7 +104,7 @@ pub fn expect_shows(player: Str, game: Game) {
 
   shed = game.yard.shed
   expect send(player, "forecast")
-    == view.forecast(shed.trucks, forecast.waits(shed), forecast.outlooks(game))
+    == view.forecast(shed.docked, forecast.waits(shed), forecast.outlooks(game))
 }
 
 pub const goodbye = "The server is stopping. The game is saved.\n\n"
