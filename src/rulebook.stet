@@ -1,5 +1,8 @@
 // What a move and an hour may do to the yard. None of this runs. The code is proved to obey it, so
 // it mustn't call the code that plays moves or passes hours.
+//
+// The rules for the shed, its road and its gate are in shed_rules.stet. What a train is, and how
+// bunches ripen, are the spec functions in cable.stet.
 import ./arrivals { Arrivals, Pick }
 import ./bunch { Bunch, Kind, Tag }
 import ./cable { is_linked, lasting, left_train, right_train, train_at }

@@ -1,4 +1,7 @@
 // The packing shed: the trucks at its docks and on its road, their orders, and the crew's tally.
+// What a move and an hour may do to it is in shed_rules.stet.
+part shed_rules
+
 import server/store
 import ./arrivals { Order }
 import ./bunch { Bunch, Kind }
@@ -72,26 +75,12 @@ pub fn Shed.dock_next(edit self) -> Truck? {
 
 pub fn Shed.set_gate(edit self, gate: Gate) { @gate = gate }
 
-pub spec fn is_gate_set(before: Shed, gate: Gate, after: Shed) -> Bool {
-  identical(after, Shed { ..before, gate })
-}
-
 // Sends off the truck at this place on the road, and those behind it move up.
 pub fn Shed.decline(edit self, at: Size) {
   require at < @road.size
 
   _ = @road.remove(at)
   @declined += 1
-}
-
-// What declining this truck does to the shed. It isn't a miss, and no other truck is touched.
-pub spec fn is_declined(before: Shed, number: Int, after: Shed) -> Bool {
-  at = before.road.find_where(truck => truck.number == number) else return false
-  after.road == before.road.without(at)
-    and after.declined == before.declined + 1
-    and after.docked == before.docked
-    and (after.filled, after.missed, after.packed) == (before.filled, before.missed, before.packed)
-    and (after.streak, after.best_streak) == (before.streak, before.best_streak)
 }
 
 // Takes an hour off each docked truck's stay. Returns those whose time has run out, which leave
@@ -104,55 +93,6 @@ pub fn Shed.count_down_docks(edit self) -> List<Truck> {
   @missed += leaving.size
   if not leaving.is_empty() { @streak = 0 }
   leaving
-}
-
-// What an hour does to the shed, when it brings this order.
-pub spec fn is_hour_at_shed(before: Shed, order: Order?, after: Shed) -> Bool {
-  staying = before.docked.filter(truck => truck.hours_left > 1)
-  leaving = before.docked.size - staying.size
-
-  // A truck that stays wants just what it did, and has an hour less.
-  after.docked.size >= staying.size
-    and every at, was in staying {
-      after.docked[at].number == was.number
-        and after.docked[at].wanted == was.wanted
-        and after.docked[at].hours_left == was.hours_left - 1
-    }
-    and is_road_moved(before, order, staying.size, after)
-    and after.missed == before.missed + leaving
-    and after.streak == (if leaving > 0 { 0 } else { before.streak })
-    and after.best_streak == before.best_streak
-    and after.filled == before.filled
-    and after.declined == before.declined
-    and after.packed == before.packed
-}
-
-// **The road.** The order's truck joins at the back if there's room. Then the first one docks, just
-// as it was, if the gate is open and there's a dock for it. No other truck comes or changes.
-spec fn is_road_moved(before: Shed, order: Order?, docks_in_use: Int, after: Shed) -> Bool {
-  newly_docked = after.docked[docks_in_use.clamp(0, after.docked.size)..]
-  queue = newly_docked + after.road
-  queue.size >= before.road.size
-    and queue[..before.road.size] == before.road
-    and is_joined(order, before.road.size, before.orders + 1, queue[before.road.size..])
-    and newly_docked.size
-      == if before.gate is :open and queue.size > 0 and docks_in_use < 3 { 1 } else { 0 }
-}
-
-spec fn is_joined(order: Order?, waiting: Int, number: Int, came: [Truck]) -> Bool {
-  if order is some(placed) and waiting < 3 {
-    came.size == 1
-      and came[0].number == number
-      and came[0].wanted == placed.wanted
-      and came[0].hours_left == placed.stay
-  } else {
-    came.size == 0
-  }
-}
-
-// How many bunches of this kind the open orders still ask for.
-pub spec fn Shed.demand(self, kind: Kind) -> Int {
-  @docked.sum(truck => truck.wanted.count(wanted => wanted == kind))
 }
 
 // Packs the bunch on the truck that wants it and leaves soonest, or on a tie, the one that came
@@ -187,55 +127,6 @@ pub fn Shed.receive(edit self, bunch: Bunch) -> Truck? {
   @streak += 1
   @best_streak = max(@best_streak, @streak)
   @docked.remove(at)
-}
-
-// What packing these bunches does to the shed. They arrive from the end of the list.
-pub spec fn is_packed(before: Shed, bunches: [Bunch], after: Shed) -> Bool {
-  left_full = before.docked.size - after.docked.size
-  after.docked == loaded(before.docked, bunches)
-    and after.road == before.road
-    and after.packed == before.packed + bunches.size
-    and after.filled == before.filled + left_full
-    and after.missed == before.missed
-    and after.declined == before.declined
-    and after.streak == before.streak + left_full
-    and after.best_streak
-      == if left_full > 0 { max(before.best_streak, after.streak) } else { before.best_streak }
-}
-
-// The trucks that are still there once these bunches are packed, with what they still want.
-pub spec fn loaded(docked: [Truck], bunches: [Bunch]) -> [Truck] {
-  claim result.size <= docked.size
-  claim every truck in result { docked.any(was => was.number == truck.number) }
-
-  last_to_arrive = bunches.first() else return docked
-  with_one_packed(loaded(docked, bunches[1..]), last_to_arrive.kind())
-}
-
-spec fn with_one_packed(docked: [Truck], kind: Kind) -> [Truck] {
-  at = docked.find_where(truck => is_due_first(docked, truck, kind)) else return docked
-  truck = docked[at]
-  request = truck.wanted.find(kind) else return docked
-  wanted = truck.wanted.without(request)
-  if wanted.size == 0 {
-    docked.without(at)
-  } else {
-    docked.with_item_at(at, Truck { ..truck, wanted })
-  }
-}
-
-// This is the truck that gets a bunch of this kind, with what it still wants after that.
-pub spec fn is_served(docked: [Truck], kind: Kind, served: Truck) -> Bool {
-  at = docked.find_where(truck => is_due_first(docked, truck, kind)) else return false
-  request = docked[at].wanted.find(kind) else return false
-  served.number == docked[at].number and served.wanted == docked[at].wanted.without(request)
-}
-
-// The truck wants this kind, and no other that does leaves sooner.
-spec fn is_due_first(docked: [Truck], truck: Truck, kind: Kind) -> Bool {
-  truck.wanted.has(kind) and every other in docked {
-    not other.wanted.has(kind) or truck.hours_left <= other.hours_left
-  }
 }
 
 fn Shed.soonest_truck_for(self, kind: Kind) -> Size? {
