@@ -1,6 +1,7 @@
 // The latest news for the crew, numbered from 1. Each connection keeps its own place in it, so a
 // slow reader holds up nobody and costs no memory.
 import server/store
+import ./wording
 
 const max_items = 200
 
@@ -24,7 +25,7 @@ pub fn News.post(edit self, text: Str) -> Int {
 // Returns the items that follow `seen`, as lines that each begin with a star.
 pub fn News.lines(self, seen: Int, through: Int) -> Text {
   items = @items.all().after(seen).through(through).values()
-  var text: Text = if items.size < through - seen { "* You've missed some news.\n" } else { "" }
+  var text: Text = if items.size < through - seen { "* {wording.missed_news}\n" } else { "" }
   for item in items {
     for line in item.lines() { text.add("* {line}\n") }
   }

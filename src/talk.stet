@@ -20,6 +20,7 @@ const max_line_size = 1_024
 // disk and the news.
 const pace = rate_limit.BucketLimit { n: 10, per: 1s, burst: 50 }
 
+// wording.too_slow tells players of the first two.
 pub const options: listener.Options = listener.Options {
   idle_timeout: 5m,  // to give a name
   request_read_timeout: 30s,
@@ -27,8 +28,6 @@ pub const options: listener.Options = listener.Options {
   files_per_connection: 0,
   limits: tasks.Limits { cpu: :per_slice(10s), memory: 4 << 20 },
 }
-
-const time_limits = "You have five minutes to give a name, and 30 seconds to finish a line."
 
 type Player {
   name: Text,
@@ -66,17 +65,17 @@ pub fn handle_connection(edit connection: listener.Connection) {
       or (last state.play returned played and shown.lines_played == played.saved.lines_played)
   }
 
-  connection.send("THE BANANA CABLEWAY\nWhat's your name?\n\n")
+  connection.send(as_reply(wording.greeting))
   connection.mark_idle()
 
   // The client may be speaking another protocol, so its later lines mustn't run as commands.
   name = protocol.parse_name(connection.read_line(max_line_size))
-    else return connection.send("No: a name is 1 to 16 letters or digits.\n\n")
+    else return connection.send(as_reply(wording.bad_name))
 
   connection.idle_timeout = forever  // A player may only watch. TCP keepalive drops a dead one.
   var player = Player { name, seen: database.state().news.latest() }
   map = player.draw_map_and_allow_packing(state.current())
-  connection.send("Welcome to the crew, {name}. Type help for the rules.\n{map}\n\n")
+  connection.send(as_reply(wording.welcome(name, map)))
   var allowance = rate_limit.Bucket.full(pace, Clock.monotonic())
   loop {
     invariant last Player.draw_map_and_allow_packing(_, shown) returned _
@@ -84,16 +83,14 @@ pub fn handle_connection(edit connection: listener.Connection) {
 
     wait_for_turn(edit connection, edit allowance)
     request = protocol.parse(player.read_line(edit connection))
-    reply = if request is some(known) {
-      player.respond(known)
-    } else {
-      "No: that isn't a command. Try help."
-    }
+    reply = if request is some(known) { player.respond(known) } else { wording.not_a_command }
 
-    connection.send("{reply}\n\n")
+    connection.send(as_reply(reply))
     if request is some(:quit) { return }
   }
 }
+
+fn as_reply(words: Str) -> Text { "{words}\n\n" }
 
 // A backlog could outlast a shutdown, which would then reset the connection, so it's left unplayed.
 fn wait_for_turn(edit connection: listener.Connection, edit allowance: rate_limit.Bucket) {
@@ -153,10 +150,10 @@ fn Player.respond(edit self, request: protocol.Request) -> Text {
     :rehearse(line) => @rehearse(line)
     :hear_news(is_on) => {
       @hears_news = is_on
-      if is_on { "News is on." } else { "News is off." }
+      wording.news_switched(is_on)
     }
     :help => wording.help
-    :quit => "Goodbye."
+    :quit => wording.goodbye
   }
 }
 
@@ -175,12 +172,7 @@ fn show_forecast(game: Game) -> Text {
 fn Player.rehearse(edit self, line: [Move]) -> Text {
   var trial = state.current()
   events = trial.game.play(line) catch refused { return wording.refused(line, refused) }
-  """
-    Only a trial. This is what would happen:
-    {wording.events(events)}
-    {@draw_map_and_allow_packing(trial)}
-    {show_forecast(trial.game)}
-    """
+  wording.trial(events, @draw_map_and_allow_packing(trial), show_forecast(trial.game))
 }
 
 fn Player.play(edit self, line: [Move]) -> Text {
@@ -198,10 +190,7 @@ fn Player.play(edit self, line: [Move]) -> Text {
   played = state.play(@name, line, @lines_at_map) catch e {
     return match e {
       Refused(refused) => wording.refused(line, refused)
-      CrewMoved(_) => {
-        map = @draw_map_and_allow_packing(state.current())
-        "No: the crew has moved since your last map. Nothing moved.\n{map}"
-      }
+      CrewMoved(_) => wording.crew_moved(@draw_map_and_allow_packing(state.current()))
       error.Error(failure) => @report_unsaved(failure)
     }
   }
@@ -214,23 +203,22 @@ fn Player.play(edit self, line: [Move]) -> Text {
 
 fn Player.report_unsaved(edit self, failure: error.Error) -> Text {
   Log.line("can't save a line of moves: {failure}")
-  if failure.had_no_effect() {
-    return "No: the game can't be saved just now. Nothing moved."
-  }
+  if failure.had_no_effect() { return wording.cannot_save }
 
   // The line may be on the disk, for a restart to find, until the next save settles it. So an hour
   // that came before the line mustn't be told after this reply.
   earlier = @take_news(database.state().news.latest())
-  advice = "Wait until another hour has passed, and look before you send it again."
-  "{earlier}Unsure: that may or may not have been saved. {advice}"
+  "{earlier}{wording.unsure}"
 }
 
 pub fn send_goodbye(socket: net.Conn, reason: listener.EndReason) {
-  match reason {
-    :full => _ = Net.write(socket, "The server is full. Try again later.\n\n")
-    :draining => _ = Net.write(socket, "The server is stopping. The game is saved.\n\n")
-    :too_long => _ = Net.write(socket, "No: that line is too long.\n\n")
-    :idle => _ = Net.write(socket, "No: that took too long. {time_limits}\n\n")
-    :stopped(_) | :closed | :aborted => {}
+  last_words = match reason {
+    :full => wording.server_full
+    :draining => wording.server_stopping
+    :too_long => wording.line_too_long
+    :idle => wording.too_slow
+    :stopped(_) | :closed | :aborted => return
   }
+
+  _ = Net.write(socket, as_reply(last_words))
 }

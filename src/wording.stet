@@ -1,10 +1,24 @@
-// Puts what has happened, and what was refused, into sentences.
+// Every sentence that a player is sent, apart from the map, the forecast and the tally, which
+// view.stet draws. talk.stet adds the empty line that ends a reply.
 import ./bunch { Bunch }
 import ./game { Refused }
 import ./moves { Event, Move, Packing, Refusal }
 import ./shed { Gate }
 import ./view { kinds, label, on_road }
 import ./yard { Happening, Yard }
+
+// ## Coming and going
+
+pub const greeting: Str = "THE BANANA CABLEWAY\nWhat's your name?"
+pub const goodbye: Str = "Goodbye."
+pub const server_full: Str = "The server is full. Try again later."
+pub const server_stopping: Str = "The server is stopping. The game is saved."
+
+pub fn welcome(name: Str, map: Str) -> Text {
+  "Welcome to the crew, {name}. Type help for the rules.\n{map}"
+}
+
+// ## Replies
 
 pub const help: Str = """
   Get the bunches that the trucks want to the shed, before the trucks leave.
@@ -33,6 +47,14 @@ pub const help: Str = """
   gate. Some orders can't be filled, and a docked truck can't be declined, so a
   shut gate keeps the streak only if every docked truck gets filled.
   """
+
+pub fn news_switched(is_on: Bool) -> Str {
+  if is_on { "News is on." } else { "News is off." }
+}
+
+pub fn trial(happened: [Event], map: Str, forecast: Str) -> Text {
+  "Only a trial. This is what would happen:\n{events(happened)}\n{map}\n{forecast}"
+}
 
 // A haul says where it went, so the switches are mentioned only if nothing else happened.
 pub fn events(happened: [Event]) -> Text {
@@ -74,13 +96,20 @@ fn packing(packed: Packing) -> Text {
 
 fn labels(train: [Bunch]) -> Text { train.map(bunch => label(bunch)).join(" ") }
 
+// ## News
+
+pub const missed_news: Str = "You've missed some news."
+
 // Tells the rest of the crew what a player hauled or declined, or else just their last move, and
 // then of the gate if they left it changed. Other moves are free, so a line full of them would
 // flood everyone's screen.
 pub fn crew_news(name: Str, happened: [Event], gate_before: Gate, gate_after: Gate) -> Text {
   var told = happened.filter(event => event is :hauled(_, _, _) | :delivered(_, _) | :declined(_))
   if told.is_empty() { told.extend(happened.last_items(1)) }
-  if gate_after != gate_before { told.push_unique(:gate_set(gate_after)) }
+
+  // If the line's last move was the gate's, it may be there already, and mustn't be told twice.
+  gate_event = Event.gate_set(gate_after)
+  if gate_after != gate_before and not told.has(gate_event) { told.push(gate_event) }
 
   sentences = told.map(event => sentence(event)).join("\n")
   sentences.lines().map(line => "{name}: {line}").join("\n")
@@ -101,6 +130,24 @@ pub fn hour_news(yard: Yard, happened: [Happening]) -> Text {
   }
 
   text
+}
+
+// ## Refusals
+
+pub const not_a_command: Str = "No: that isn't a command. Try help."
+pub const bad_name: Str = "No: a name is 1 to 16 letters or digits."
+pub const line_too_long: Str = "No: that line is too long."
+
+pub const too_slow: Str =
+  "No: that took too long. You have five minutes to give a name, and 30 seconds to finish a line."
+
+pub const cannot_save: Str = "No: the game can't be saved just now. Nothing moved."
+
+pub const unsure: Text = "Unsure: that may or may not have been saved. "
+  + "Wait until another hour has passed, and look before you send it again."
+
+pub fn crew_moved(map: Str) -> Text {
+  "No: the crew has moved since your last map. Nothing moved.\n{map}"
 }
 
 pub fn refused(line: [Move], why: Refused) -> Text {
