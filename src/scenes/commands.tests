@@ -8,12 +8,26 @@ with scenarios
 
 // ## Lines and trials
 
+const readme: Str = embed "../../README.md"
+
+fn is_block_in_readme(text: Str) -> Bool {
+  readme.contains("\n\n{text.lines().map(line => "    {line}\n").join("")}\n")
+}
+
+// Expects README.md to show this line, and its reply up to the map. Returns the whole reply.
+fn play_from_readme(line: Str) -> Text {
+  reply = send("ann", line)
+  expect is_block_in_readme("> {line}\n{reply.cut_text("\nHour ").0}")
+  reply
+}
+
 test "the README's opening plays as it says" {
-  with_server(() => {
+  with_server(hour_length: 10m, () => {
     join("ann")
-    expect send("ann", "couple 3 2; feed east; push shed")
+    expect is_block_in_readme(send("ann", "look"))
+    expect play_from_readme("couple 3 2; feed east; push shed")
       .contains("truck 1, which still wants St Sr.")
-    expect send("ann", "couple 5 4; feed; push a").contains("05Mt==04Mt--]")
+    expect play_from_readme("couple 5 4; feed; push a").contains("05Mt==04Mt--]")
     expect send("ann", "feed west; push shed")
       .starts_with("No: can't push, as no open order wants 01Mt.")
   })
